@@ -1,0 +1,154 @@
+// Reads an exam's description, and checks each answer against its question's bubbles.
+import json { Json }
+import scan
+import ./answer
+import ./geometry { Paper, Scanner, units_per_mm }
+import ./question { ChoiceCount, DecimalCount, DigitCount, Filling, MatchCount, RowCount, Shape }
+import ./refusal { Refusal }
+
+pub data Exam {
+  title: Text,
+  paper: Paper,
+  scanner: Scanner,
+  student_digits: DigitCount,
+  questions: List<Question>,
+}
+
+// Questions are numbered from 1, straight through the sections.
+pub data Question { number: Int, section: Text, starts_section: Bool, shape: Shape, key: Filling }
+
+// The rest of these types are the file as staff write it.
+
+type Millimeters = Decimal(1)
+
+// Ten meters is beyond any printer, and keeps the layout's arithmetic far from overflow.
+type Gap = Millimeters where 0 <= it <= 10_000
+type Width = Millimeters where 1 <= it <= 10_000
+
+type Title = Text where not it.is_blank(), "can't be blank"
+type QuestionCount = Int where it >= 1
+
+data ExamFile is Json {
+  title: Title,
+  paper: Text,
+  scanner: ScannerLimits,
+  student_digits: DigitCount,
+  sections: List<Section>,
+} where sections.size > 0, "an exam needs a section"
+
+data ScannerLimits { bubble_mm: Width, clearance_mm: Gap, margin_mm: Gap, mark_mm: Width }
+
+data Section { title: Title, questions: List<Run> }
+  where questions.size > 0, "a section needs questions"
+
+// Consecutive questions of one shape.
+type Run = single(ChoiceRun) | multiple(ChoiceRun) | matching(MatchingRun) | numeric(NumericRun)
+
+Run is Json { tag = :member("type") }
+
+data ChoiceRun { count: QuestionCount, options: ChoiceCount, answers: List<Text> }
+data MatchingRun { count: QuestionCount, rows: RowCount, options: MatchCount, answers: List<Text> }
+
+data NumericRun {
+  count: QuestionCount,
+  digits: DigitCount,
+  decimals: DecimalCount = 0,
+  answers: List<Text>,
+}
+
+// The file has tenths of a millimeter, so half of any length in it is still a whole number of
+// units.
+fn to_units(length: Millimeters) -> Int { length.units * (units_per_mm / 10) }
+
+table NamedPaper | width: Width | height: Width {
+  a3             | 297          | 420
+  a4             | 210          | 297
+  a5             | 148          | 210
+  letter         | 215.9        | 279.4
+  legal          | 215.9        | 355.6
+}
+
+fn read_width(text: Str) -> Int? { to_units(try Width.of(try Millimeters.read(text))) }
+
+// Reads a name such as "A4", or millimeters such as "297x210".
+fn read_paper(text: Str) -> Paper? {
+  if NamedPaper.from_name(text.lower_ascii()) is some(named) {
+    return Paper { width: to_units(named.width), height: to_units(named.height) }
+  }
+
+  (width, height) = text.cut('x')
+  Paper { width: try read_width(width), height: try read_width(try height) }
+}
+
+fn ScannerLimits.in_units(self) -> Scanner {
+  Scanner {
+    radius: to_units(@bubble_mm) / 2,
+    clearance: to_units(@clearance_mm),
+    margin: to_units(@margin_mm),
+    mark_size: to_units(@mark_mm),
+  }
+}
+
+fn Run.parts(self) -> (Shape, QuestionCount, [Text]) {
+  match self {
+    :single(run) => (:single(run.options), run.count, run.answers)
+    :multiple(run) => (:multiple(run.options), run.count, run.answers)
+    :matching(run) => (:matching(run.rows, run.options), run.count, run.answers)
+    :numeric(run) => (:numeric(run.digits, run.decimals), run.count, run.answers)
+  }
+}
+
+fn add_questions(edit questions: List<Question>, section: Section) {
+  first_number = questions.size + 1
+  for run in section.questions {
+    (shape, count, answers) = run.parts()
+
+    // One answer left out would shift the key of every question after it.
+    if answers.size != count {
+      fail Refusal {
+        reason: "{section.title}, from question {questions.size + 1}: "
+          + "the count is {count}, but the list has {answers.size.with_noun("answer", "answers")}",
+      }
+    }
+
+    for written in answers {
+      number = questions.size + 1
+      key = answer.fill(shape, written) catch problem {
+        fail Refusal {
+          reason: "{section.title}, question {number}: "
+            + "its bubbles can't express {json.quote(written)}: {answer.explain(problem)}",
+        }
+      }
+
+      starts_section = number == first_number
+      questions.push(Question { number, section: section.title, starts_section, shape, key })
+    }
+  }
+}
+
+// Only some of the reader's messages say which line they're about.
+fn with_line(error: json.Error, text: Str) -> Text {
+  message = "{error}"
+  offset = error.offset else return message
+  line = "line {scan.position(text, offset).line}"
+  if message.contains(line) { message } else { "{line}: {message}" }
+}
+
+pub fn read(text: Str) -> Exam {
+  file = json.decode_strict<ExamFile>(text) catch e { fail Refusal { reason: with_line(e, text) } }
+
+  paper = read_paper(file.paper) else fail Refusal {
+    reason: `"paper" must be A3, A4, A5, Letter, Legal, or millimeters as in "297x210"`,
+  }
+
+  var questions = List<Question>()
+  for section in file.sections { add_questions(edit questions, section) }
+
+  Exam {
+    title: file.title,
+    paper,
+    scanner: file.scanner.in_units(),
+    student_digits: file.student_digits,
+    questions,
+  }
+}

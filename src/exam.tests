@@ -1,0 +1,55 @@
+import ./fixtures { example, example_with }
+
+fn refusal_of(text: Str) -> Text {
+  _ = read(text) catch e { return e.reason }
+  "accepted"
+}
+
+test "questions are numbered straight through the sections" {
+  exam = read(example)
+  expect exam.questions.map(question => question.number) == List.filled_by(39, at => at + 1)
+  expect exam.questions
+      .filter(question => question.starts_section)
+      .map(question => "{question.number} {question.section}")
+    == ["1 Physics", "15 Chemistry", "28 Mathematics"]
+  expect exam.questions[25].shape == :numeric(3, 0)
+  expect exam.questions[25].key == answer.one_each("-286")
+}
+
+test "lengths become hundredths of a millimeter" {
+  expect read(example).scanner
+    == Scanner { radius: 180, clearance: 120, margin: 1000, mark_size: 500 }
+  expect read_paper("A4") == Paper { width: 21_000, height: 29_700 }
+  expect read_paper(each("Letter", "215.9x279.4")) == Paper { width: 21_590, height: 27_940 }
+  expect read_paper(each("", "B9", "210", "210x", "0x297", "-210x297", "210.05x297", "1x10001"))
+    is none
+}
+
+test "an answer that can't be expressed is named" {
+  expect refusal_of(example_with(`"-286"`, `"-285.8"`))
+    == `Chemistry, question 26: its bubbles can't express "-285.8": it has too many digits after the point`
+}
+
+test "a missing answer is noticed" {
+  expect refusal_of(example_with(`"-286", `, ""))
+    == "Chemistry, from question 26: the count is 2, but the list has 1 answer"
+}
+
+test "a mistake in the file is located" {
+  expect refusal_of(example_with(`"digits": 3`, `"digits": 3, "decimal": 1`))
+    == `"sections[1].questions[3]": line 18: decimal isn't allowed here. Did you mean decimals?`
+  expect refusal_of(example_with(`6, "options": 5`, `6, "options": 27`))
+    == `line 21: "sections[2].questions[0].options": must be 2 to 26`
+  expect refusal_of(example_with("1.2,", "1.25,"))
+    == `line 4: "scanner.clearance_mm": must have at most 1 digits after the point`
+  expect refusal_of(example_with("1.2,", "-1,"))
+    == `line 4: "scanner.clearance_mm": must be 0 to 10000`
+  expect refusal_of(example_with("Physics", " ")) == `line 7: "sections[0].title": can't be blank`
+}
+
+test "a damaged file is read or refused, without a panic" (position: u16, new_byte: u8?) {
+  var bytes = copy example.bytes
+  at = Int(position) % bytes.size
+  if new_byte is some(byte) { bytes[at] = byte } else { bytes.truncate(at) }
+  _ = refusal_of(bytes.utf8_lossy())
+}
