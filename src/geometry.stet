@@ -9,3 +9,47 @@ pub data Paper { width: Int, height: Int }
 // bubble, and the strip along each edge of the paper that it can't see.
 pub data Scanner { radius: Int, clearance: Int, margin: Int, mark_size: Int }
   where radius > 0, clearance >= 0, margin >= 0, mark_size > 0
+
+pub fn Scanner.diameter(self) -> Int { 2 * @radius }
+
+// The distance between the centers of neighboring bubbles.
+pub fn Scanner.pitch(self) -> Int { @diameter() + @clearance }
+
+// The space between blocks. It's the clearance, or more if that's too little to tell them apart.
+pub fn Scanner.gap(self) -> Int { max(@clearance, @radius) }
+
+pub data Point { x: Int, y: Int }
+pub data Rect { left: Int, top: Int, width: Int, height: Int }
+
+pub fn Point.moved(self, offset: Point) -> Point { Point { x: @x + offset.x, y: @y + offset.y } }
+
+pub fn Rect.square(left: Int, top: Int, side: Int) -> Rect {
+  Rect { left, top, width: side, height: side }
+}
+
+pub fn Rect.right(self) -> Int { @left + @width }
+pub fn Rect.bottom(self) -> Int { @top + @height }
+
+pub fn Rect.moved(self, offset: Point) -> Rect {
+  Rect { ..self, left: @left + offset.x, top: @top + offset.y }
+}
+
+// These are the terms in which the layout's claims are stated.
+
+pub spec fn encloses(outer: Rect, inner: Rect) -> Bool {
+  outer.left <= inner.left
+    and inner.left + inner.width <= outer.left + outer.width
+    and outer.top <= inner.top
+    and inner.top + inner.height <= outer.top + outer.height
+}
+
+pub spec fn encloses_circle(rect: Rect, center: Point, radius: Int) -> Bool {
+  rect.left + radius <= center.x <= rect.left + rect.width - radius
+    and rect.top + radius <= center.y <= rect.top + rect.height - radius
+}
+
+// Points that are this far apart across or down the page are at least as far apart in a straight
+// line.
+pub spec fn are_spaced(a: Point, b: Point, distance: Int) -> Bool {
+  (a.x - b.x).abs() >= distance or (a.y - b.y).abs() >= distance
+}

@@ -1,0 +1,41 @@
+// Printed text. Each line has a frame, so the layout can keep it away from the bubbles.
+import unicode
+import ./geometry { Point, Rect }
+
+pub type Anchor = start | middle | end
+
+pub data Label { frame: Rect, text: Text, anchor: Anchor = :start, is_bold: Bool = false }
+
+pub fn Label.moved(self, offset: Point) -> Label { Label { ..self, frame: @frame.moved(offset) } }
+
+// The printer chooses the font, so widths are generous guesses, in percent of the font's size.
+fn char_percent(char: Char) -> Int {
+  match char {
+    'M' | 'W' | 'm' | 'w' | '@' | '%' => 110
+    'A'..='Z' | '&' | '#' | '+' | '<'..='>' => 85
+    ' ' | '.' | ',' | ':' | 'f' | 'i' | 'j' | 'l' | 'r' | 't' => 45
+    '!'..='~' => 70
+    else => 100 * unicode.char_width(char)
+  }
+}
+
+fn text_percent(text: Str) -> Int { text.char_list().sum(char_percent) }
+
+// The rest of a line's height is for accents and descenders.
+fn full_font_size(line_height: Int) -> Int { line_height * 3 / 4 }
+
+pub fn natural_width(text: Str, line_height: Int) -> Int {
+  (text_percent(text) * full_font_size(line_height)).ceil_div(100)
+}
+
+// Text that's too long for its frame is set smaller.
+pub fn Label.font_size(self) -> Int {
+  if natural_width(@text, @frame.height) <= @frame.width { return full_font_size(@frame.height) }
+  @frame.width * 100 / text_percent(@text)
+}
+
+test "a label shrinks only when it has to" {
+  frame = Rect { left: 0, top: 0, width: 420, height: 400 }
+  expect Label { frame, text: each("", "12") }.font_size() == 300
+  expect Label { frame, text: "1234" }.font_size() == 150
+}
