@@ -34,7 +34,29 @@ pub fn Rect.moved(self, offset: Point) -> Rect {
   Rect { ..self, left: @left + offset.x, top: @top + offset.y }
 }
 
+pub fn Rect.is_near(self, other: Rect, gap: Int) -> Bool {
+  claim result == not are_apart(self, other, gap)
+
+  @left < other.right() + gap
+    and other.left < @right() + gap
+    and @top < other.bottom() + gap
+    and other.top < @bottom() + gap
+}
+
 // These are the terms in which the layout's claims are stated.
+
+pub spec fn are_apart(a: Rect, b: Rect, gap: Int) -> Bool {
+  a.left + a.width + gap <= b.left
+    or b.left + b.width + gap <= a.left
+    or a.top + a.height + gap <= b.top
+    or b.top + b.height + gap <= a.top
+}
+
+pub spec fn all_apart(rects: [Rect], gap: Int) -> Bool {
+  every j in 0..rects.size {
+    every i in 0..j { are_apart(rects[i], rects[j], gap) }
+  }
+}
 
 pub spec fn encloses(outer: Rect, inner: Rect) -> Bool {
   outer.left <= inner.left
