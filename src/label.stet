@@ -1,5 +1,6 @@
 // Printed text. Each line has a frame, so the layout can keep it away from the bubbles.
 import unicode
+import unicode/wrapping
 import ./geometry { Point, Rect }
 
 pub type Anchor = start | middle | end
@@ -34,8 +35,12 @@ pub fn Label.font_size(self) -> Int {
   @frame.width * 100 / text_percent(@text)
 }
 
-test "a label shrinks only when it has to" {
-  frame = Rect { left: 0, top: 0, width: 420, height: 400 }
-  expect Label { frame, text: each("", "12") }.font_size() == 300
-  expect Label { frame, text: "1234" }.font_size() == 150
+// Wraps bold text into lines, of which the first has this frame.
+pub fn heading(text: Str, first: Rect) -> List<Label> {
+  lines = wrapping.at_spaces(text, F64(first.width), word => F64(natural_width(word, first.height)))
+  List.filled_by(lines.size, at => Label {
+    frame: Rect { ..first, top: first.top + at * first.height },
+    text: lines[at],
+    is_bold: true,
+  })
 }

@@ -1,0 +1,10 @@
+test "a label shrinks only when it has to" {
+  frame = Rect { left: 0, top: 0, width: 420, height: 400 }
+  expect Label { frame, text: each("", "12") }.font_size() == 300
+  expect Label { frame, text: "1234" }.font_size() == 150
+}
+
+test "a long heading wraps" {
+  lines = heading("12 34 56", Rect { left: 0, top: 50, width: 1000, height: 400 })
+  expect lines.map(line => "{line.frame.top}: {line.text}") == ["50: 12 34", "450: 56"]
+}

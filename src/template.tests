@@ -1,0 +1,31 @@
+import ./fixtures { example, example_with }
+
+test "the marks are in the corners, with one more below the top left" {
+  marks = Template(exam.read(example), 1).marks
+  expect marks.printed().map(mark => (mark.left, mark.top))
+    == [(1000, 1000), (19_500, 1000), (1000, 28_200), (19_500, 28_200), (1000, 2000)]
+  expect marks.blank == Rect.square(19_500, 27_200, 500)
+}
+
+test "the student's and the page's numbers have ten bubbles for each digit" {
+  template = Template(exam.read(example), 2)
+  expect template.student.bubbles.size == 70
+  expect template.page_number.bubbles.size == 20
+}
+
+test "a long title pushes the student's number down" {
+  short = Template(exam.read(example), 1)
+  long =
+    Template(exam.read(example_with("Test 14", "Test 14 for the Morning Batch of Class Twelve")), 1)
+  expect long.student.frame.top == short.student.frame.top + 720
+}
+
+test "paper with no room for the fixed parts is refused" {
+  text = each(
+    example_with(`"A4"`, `"60x297"`),
+    example_with(`"A4"`, `"210x80"`),
+    example_with(`"margin_mm": 10`, `"margin_mm": 200`),
+    example_with(`"student_digits": 7`, `"student_digits": 40`),
+  )
+  expect Template(exam.read(text), 1) fails Refusal { .. }
+}
