@@ -7,3 +7,16 @@ pub fn example_with(before: Str, after: Str) -> Text {
   expect example.contains(before)
   example.replace(before, after)
 }
+
+// An exam of one section, whose questions all have these fields and this answer.
+pub fn uniform_exam(paper: Str, count: Size, fields: Str, answer: Str) -> Text {
+  answers = List.filled(count, "\"{answer}\"").join(", ")
+  """
+    \{"title": "Quiz", "paper": "{paper}", "student_digits": 2,
+     "scanner": \{"bubble_mm": 4, "clearance_mm": 2, "margin_mm": 10, "mark_mm": 5},
+     "sections": [\{"title": "All", "questions": [
+       \{"count": {count}, {fields}, "answers": [{answers}]}]}]}
+    """
+}
+
+pub const four_options = `"type": "single", "options": 4`

@@ -70,7 +70,7 @@ fn frames(marks: Marks, header: Header, student: Block, page_number: Block) -> [
 }
 
 // What the questions have to keep away from.
-pub fn Template.obstacles(self) -> List<Rect> { frames(@marks, @header, @student, @page_number) }
+pub fn Template.obstacles(self) -> [Rect; 9] { frames(@marks, @header, @student, @page_number) }
 
 // The distance from a corner mark's outer edge to its neighbors. They leave at least a mark's width
 // blank, so that a scanner can't take them for part of it.

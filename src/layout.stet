@@ -1,0 +1,162 @@
+// Lays an exam's questions out on pages. The sheets and the map are both made from the result.
+import ./block { Block }
+import ./exam { Exam, Question }
+import ./geometry { Point, Rect, Scanner, all_apart, are_apart, encloses }
+import ./label { Label }
+import ./packing { Slot, Space, precedes }
+import ./question { Shape }
+import ./refusal { Refusal }
+import ./template { Template }
+
+// A question's block, below any headings that introduce it. They're placed as one, so a heading is
+// never left at the foot of a column.
+data Item { headings: List<Label>, block: Block, block_top: Size }
+
+pub data Placed { slot: Slot, headings: List<Label>, block: Block }
+
+pub type Layout {
+  pub readonly template: Template,
+  pub readonly columns: List<Rect>,
+  pub readonly questions: List<Placed>,
+}
+  claim all_apart(@columns, @template.scanner.clearance)
+  claim every placed in @questions { is_well_placed(placed, @columns, @template) }
+  claim every j in 0..@questions.size {
+    every i in 0..j {
+      precedes(@questions[i].slot, @questions[j].slot, @template.scanner.clearance)
+    }
+  }
+
+spec fn is_well_placed(placed: Placed, columns: [Rect], template: Template) -> Bool {
+  0 <= placed.slot.page
+    and 0 <= placed.slot.column < columns.size
+    and encloses(columns[placed.slot.column], placed.slot.frame)
+    and encloses(placed.slot.frame, placed.block.frame)
+    and placed.block.scanner == template.scanner
+    and every obstacle in template.obstacles() {
+      are_apart(placed.slot.frame, obstacle, template.scanner.clearance)
+    }
+}
+
+table instruction(shape: Shape) -> Str {
+  :single(_)      => "Fill one"
+  :multiple(_)    => "Fill one or more"
+  :matching(_, _) => "Match each row"
+  :numeric(_, _)  => "Fill every column"
+}
+
+// Each change in the kind of question gets a line that says how to answer it.
+fn shape_item(question: Question, previous: Shape?, take block: Block, width: Int) -> Item {
+  claim result.block == old block
+
+  line = block.scanner.diameter()
+  var headings = List<Label>(), top = 0
+  if question.starts_section {
+    first = Rect { left: 0, top: 0, width, height: line * 3 / 2 }
+    headings = label.heading(question.section, first)
+    top = headings.size * first.height
+  }
+
+  text = instruction(question.shape)
+  if question.starts_section or previous.map(shape => instruction(shape)) != text {
+    headings.push(Label { frame: Rect { left: 0, top, width, height: line }, text })
+    top += line + block.scanner.gap()
+  }
+
+  Item { headings, block, block_top: top }
+}
+
+fn Item.height(self) -> Size { @block_top + @block.frame.height }
+
+fn Item.place(self, slot: Slot) -> Placed {
+  corner = Point { x: slot.frame.left, y: slot.frame.top }
+  Placed {
+    slot,
+    headings: @headings.map(heading => heading.moved(corner)),
+    block: @block.placed_at(Point { ..corner, y: corner.y + @block_top }),
+  }
+}
+
+fn does_not_fit(question: Question, how: Str) -> Refusal {
+  Refusal {
+    reason: "{question.section}, question {question.number}: "
+      + "it's too {how} for a column of this paper, and can't be split",
+  }
+}
+
+// Whether the layout has each of the exam's questions once, in order, on its paper and at its
+// spacing.
+spec fn Layout.is_of(self, exam: Exam) -> Bool {
+  @template.paper == exam.paper
+    and @template.scanner == exam.scanner
+    and @questions.size == exam.questions.size
+    and every at, question in exam.questions {
+      @questions[at].block.field == :question(question.number)
+    }
+}
+
+// All columns are wide enough for the widest block, so any block can go in any column.
+fn arrange(exam: Exam, template: Template) -> Layout {
+  require template.paper == exam.paper, template.scanner == exam.scanner
+
+  claim if succeeds { result.is_of(exam) }
+
+  (questions, scanner) = (exam.questions, exam.scanner)
+  blocks =
+    questions.map(asked => block.for_question(asked.number, questions.size, asked.shape, scanner))
+  widest = blocks.find_max_by(shaped => shaped.frame.width) else panic("an exam has questions")
+  columns = packing.divide(template.printable, blocks[widest].frame.width, scanner.pitch())
+  if columns.is_empty() { fail does_not_fit(questions[widest], "wide") }
+
+  items = List.filled_by(questions.size, at => {
+    shape_item(questions[at], questions.get(at - 1)?.shape, blocks[at], columns[0].width)
+  })
+
+  space = Space { columns, obstacles: template.obstacles(), gap: scanner.gap() }
+  slots = space.pack(items.map(item => item.height())) catch e {
+    fail does_not_fit(questions[e.item], "tall")
+  }
+
+  Layout {
+    template,
+    columns,
+    questions: List.filled_by(items.size, at => items[at].place(slots[at])),
+  }
+}
+
+pub fn Layout.new(exam: Exam) -> Layout {
+  claim if succeeds { result.is_of(exam) }
+
+  // The page's number takes room, and how much depends on how many pages there turn out to be.
+  var page_digits = 1
+  loop {
+    layout = arrange(exam, Template(exam, page_digits))
+    if "{layout.page_count()}".size <= page_digits { return layout }
+    page_digits += 1
+  }
+}
+
+pub fn Layout.page_count(self) -> Size {
+  claim every placed in @questions { 0 <= placed.slot.page < result }
+
+  if @questions.last() is some(last) { last.slot.page + 1 } else { 0 }
+}
+
+// Returns every block that's printed on a page, which counts from 0.
+pub fn Layout.blocks_on(self, page: Int) -> List<Block> {
+  var blocks: List<Block> = [@template.student, @template.page_number]
+  for placed in @questions {
+    if placed.slot.page == page { blocks.push(placed.block) }
+  }
+
+  blocks
+}
+
+pub fn Layout.headings_on(self, page: Int) -> List<Label> {
+  var headings = copy @template.header.labels
+  for placed in @questions {
+    if placed.slot.page == page { headings.extend(placed.headings) }
+  }
+
+  headings
+}
