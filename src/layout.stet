@@ -19,6 +19,7 @@ pub type Layout {
   pub readonly columns: List<Rect>,
   pub readonly questions: List<Placed>,
 }
+  claim every column in @columns { encloses(@template.printable, column) }
   claim all_apart(@columns, @template.scanner.clearance)
   claim every placed in @questions { is_well_placed(placed, @columns, @template) }
   claim every j in 0..@questions.size {
@@ -142,10 +143,43 @@ pub fn Layout.page_count(self) -> Size {
   if @questions.last() is some(last) { last.slot.page + 1 } else { 0 }
 }
 
+spec fn is_clear(shown: Block, template: Template) -> Bool {
+  shown.scanner == template.scanner
+    and encloses(template.printable, shown.frame)
+    and are_apart(shown.frame, template.marks.blank, template.scanner.clearance)
+    and every mark in template.marks.printed() {
+      are_apart(shown.frame, mark, template.scanner.clearance)
+    }
+}
+
 // Returns every block that's printed on a page, which counts from 0.
 pub fn Layout.blocks_on(self, page: Int) -> List<Block> {
+  claim every placed in @questions {
+    if placed.slot.page == page { result.has(placed.block) }
+  }
+
+  claim every shown in result { is_clear(shown, @template) }
+  claim every j in 0..result.size {
+    every i in 0..j {
+      are_apart(result[i].frame, result[j].frame, @template.scanner.clearance)
+    }
+  }
+
   var blocks: List<Block> = [@template.student, @template.page_number]
-  for placed in @questions {
+  for at, placed in @questions {
+    invariant every later in at..@questions.size {
+      every shown in blocks {
+        @questions[later].slot.page != page
+          or are_apart(shown.frame, @questions[later].block.frame, @template.scanner.clearance)
+      }
+    }
+
+    invariant every j in 0..blocks.size {
+      every i in 0..j {
+        are_apart(blocks[i].frame, blocks[j].frame, @template.scanner.clearance)
+      }
+    }
+
     if placed.slot.page == page { blocks.push(placed.block) }
   }
 

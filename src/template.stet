@@ -17,7 +17,7 @@ pub data Marks {
   blank: Rect,  // Nothing is printed here, where the orientation mark lands if the sheet is turned.
 }
 
-pub fn Marks.printed(self) -> List<Rect> {
+pub fn Marks.printed(self) -> [Rect; 5] {
   [@top_left, @top_right, @bottom_left, @bottom_right, @orientation]
 }
 
