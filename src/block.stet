@@ -6,6 +6,14 @@ import ./question { Group, Shape }
 // What a block's bubbles record.
 pub type Field = student | page | question(number: Int)
 
+pub fn Field.text(self) -> Text {
+  match self {
+    :student => "student"
+    :page => "page"
+    :question(number) => "q{number}"
+  }
+}
+
 // `group` is a position among the block's groups.
 pub data Bubble { group: Size, symbol: u8, center: Point }
 
@@ -179,4 +187,15 @@ pub fn Block.placed_at(self, corner: Point) -> Block {
     labels: @labels.map(printed => printed.moved(offset)),
     boxes: @boxes.map(box => box.moved(offset)),
   }
+}
+
+// Returns a name such as "p1-q12-rowA-P", which the sheets and the map share.
+pub fn Block.id_of(self, bubble: Bubble, page: Int) -> Text {
+  value: Text = match bubble.symbol {
+    '+' => "plus"
+    '-' => "minus"
+    else => "{Char(bubble.symbol)}"
+  }
+
+  "p{page + 1}-{@field.text()}-{@groups[bubble.group].name}-{value}"
 }

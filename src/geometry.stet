@@ -1,9 +1,10 @@
 // Every length is a whole number of hundredths of a millimeter. The origin is the paper's top left
 // corner, and y grows downward.
+import json { Json }
 
 pub const units_per_mm = 100
 
-pub data Paper { width: Int, height: Int }
+pub data Paper is Json { width: Int, height: Int }
 
 // What the scanner needs: the size of a bubble and of an alignment mark, the blank space around a
 // bubble, and the strip along each edge of the paper that it can't see.
@@ -19,7 +20,7 @@ pub fn Scanner.pitch(self) -> Int { @diameter() + @clearance }
 pub fn Scanner.gap(self) -> Int { max(@clearance, @radius) }
 
 pub data Point { x: Int, y: Int }
-pub data Rect { left: Int, top: Int, width: Int, height: Int }
+pub data Rect is Json { left: Int, top: Int, width: Int, height: Int }
 
 pub fn Point.moved(self, offset: Point) -> Point { Point { x: @x + offset.x, y: @y + offset.y } }
 

@@ -1,4 +1,5 @@
 // The parts that every page has: the marks, the header, and the student's and the page's numbers.
+import json { Json }
 import ./block { Block }
 import ./exam { Exam }
 import ./geometry { Paper, Point, Rect, Scanner, all_apart, encloses }
@@ -8,7 +9,7 @@ import ./refusal { Refusal }
 
 const instructions = "Fill each bubble completely, in black or blue. Don't write near the squares."
 
-pub data Marks {
+pub data Marks is Json {
   top_left: Rect,
   top_right: Rect,
   bottom_left: Rect,
