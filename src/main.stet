@@ -2,12 +2,14 @@
 //
 // This is the only module that touches files. Every input is checked before anything is written.
 import cli
-import file_trees
+import file_trees { TreeWriter }
 import io
 import system
 import ./bubble_map
-import ./exam
+import ./exam { Exam }
 import ./layout { Layout }
+import ./sheet { Sheet }
+import ./svg
 
 // Makes machine-readable answer sheets from the description of an exam.
 data Options {
@@ -25,6 +27,8 @@ table Exit   | code: u8 {
 
 data Failure { exit: Exit, message: Text }
 
+data Job { exam: Exam, layout: Layout }
+
 fn read_input(file: cli.File) -> Text {
   io.read_text(file.path()) catch e { fail Failure { exit: :unreadable, message: e.unquoted() } }
 }
@@ -33,8 +37,27 @@ fn refused(file: cli.File, reason: Str) -> Failure {
   Failure { exit: :refused, message: "{file.text()}: {reason}" }
 }
 
+fn add_pages(edit tree: TreeWriter, layout: Layout, sheet: Sheet) {
+  // Padding the page's number makes the files sort in the order to print them.
+  digits = "{layout.page_count()}".size
+  for page in 0..layout.page_count() {
+    name = "{sheet.name}-p{(page + 1).zero_pad(digits)}.svg"
+    tree.add_file(name, add => add(svg.draw_page(layout, page, sheet)))
+  }
+}
+
+fn add_pages_and_reading(edit tree: TreeWriter, layout: Layout, sheet: Sheet) {
+  add_pages(edit tree, layout, sheet)
+  tree.add_file("{sheet.name}.json", add => add(sheet.expected_reading(layout)))
+}
+
+fn add_job(edit tree: TreeWriter, job: Job) {
+  tree.add_file("map.json", add => add(bubble_map.encode(job.exam.title, job.layout)))
+  add_pages_and_reading(edit tree, job.layout, Sheet.key(job.exam))
+}
+
 // The folder appears whole or not at all, and never mixes with an earlier job's files.
-fn save(out: cli.File, map: Str) {
+fn save(out: cli.File, job: Job) {
   options = system.TreeOptions {
     max_total_bytes: Size.largest(),
     max_entries: Size.largest(),
@@ -42,18 +65,25 @@ fn save(out: cli.File, map: Str) {
     allow_empty_target: true,
   }
 
-  file_trees.save_tree_with(out.path(), options, tree => {
-    tree.add_file("map.json", add => add(map))
-  }) catch e {
+  file_trees.save_tree_with(out.path(), options, tree => add_job(edit tree, job)) catch e {
     fail Failure { exit: :unwritable, message: "can't make {out.text()}: {e}" }
   }
 }
 
-fn run(options: Options) {
+fn plan(options: Options) -> Job {
   text = read_input(options.exam)
   described = exam.read(text) catch e { fail refused(options.exam, e.reason) }
   layout = Layout(described) catch e { fail refused(options.exam, e.reason) }
-  save(options.out, bubble_map.encode(described.title, layout))
+  Job { exam: described, layout }
+}
+
+fn run(options: Options) {
+  // A job that's refused writes nothing.
+  claim before save(_, _) { plan returned _ }
+  claim never uses files except [io.read_text, save]
+
+  job = plan(options)
+  save(options.out, job)
 }
 
 fn main() -> u8 {

@@ -25,6 +25,37 @@ test "the map lists the student's, the page's and the questions' bubbles" with s
   })
 }
 
+// Returns the ids of the circles that are drawn black.
+fn filled_in(path: Str) -> List<Text> {
+  drawing = read_file(path) else panic("the page was written")
+  drawing.lines()
+    .filter(line => line.starts_with("<circle") and line.contains(`fill="black"`))
+    .filter_map(line => line.split('"').get(1).map(id => "{id}"))
+}
+
+test "the key has its answers and its page's number filled, and no student's" with scenarios {
+  with_tool(() => {
+    write_file(
+      "quiz.json",
+      uniform_exam("A5", 1, `"type": "numeric", "digits": 2, "decimals": 1`, "-3.5"),
+    )
+    expect run_command("quiz.json --out o").exit_code == 0
+    expect filled_in("o/key-p1.svg").join(" ")
+      == "p1-page-digit1-1 p1-q1-sign-minus p1-q1-digit1-0 p1-q1-digit2-3 p1-q1-decimal1-5"
+
+    reading = json.parse(read_file("o/key.json") else panic("there's a reading"))
+    expect reading.at("filled").decode<List<Text>>() == filled_in("o/key-p1.svg")
+  })
+}
+
+test "a title can't add markup to a sheet" with scenarios {
+  with_tool(() => {
+    write_file("exam.json", example_with("Physics", "<i>&"))
+    expect run_command("exam.json --out o").exit_code == 0
+    expect read_file("o/key-p1.svg") is some(drawing) and drawing.contains(">&lt;i&gt;&amp;<")
+  })
+}
+
 test "an answer that can't be expressed stops the job" with scenarios {
   with_tool(() => {
     write_file("exam.json", example_with("-0.75", "-100"))
