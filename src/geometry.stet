@@ -35,6 +35,11 @@ pub fn Rect.moved(self, offset: Point) -> Rect {
   Rect { ..self, left: @left + offset.x, top: @top + offset.y }
 }
 
+// Extends the rectangle to the right and downward.
+pub fn Rect.grown(self, extra: Int) -> Rect {
+  Rect { ..self, width: @width + extra, height: @height + extra }
+}
+
 pub fn Rect.is_near(self, other: Rect, gap: Int) -> Bool {
   claim result == not are_apart(self, other, gap)
 

@@ -67,7 +67,11 @@ fn shape_item(question: Question, previous: Shape?, take block: Block, width: In
   Item { headings, block, block_top: top }
 }
 
-fn Item.height(self) -> Size { @block_top + @block.frame.height }
+// A block of several lines is followed by a blank one, or it would run together with the next.
+fn Item.height(self) -> Size {
+  blank_line = if @block.groups.size > 1 { @block.scanner.diameter() } else { 0 }
+  @block_top + @block.frame.height + blank_line
+}
 
 fn Item.place(self, slot: Slot) -> Placed {
   corner = Point { x: slot.frame.left, y: slot.frame.top }
@@ -113,7 +117,12 @@ fn arrange(exam: Exam, template: Template) -> Layout {
     shape_item(questions[at], questions.get(at - 1)?.shape, blocks[at], columns[0].width)
   })
 
-  space = Space { columns, obstacles: template.obstacles(), gap: scanner.gap() }
+  var obstacles: List<Rect> = template.obstacles()
+
+  // So it isn't read as an answer.
+  obstacles.push(template.student.frame.grown(scanner.diameter()))
+
+  space = Space { columns, obstacles, gap: scanner.gap() }
   slots = space.pack(items.map(item => item.height())) catch e {
     fail does_not_fit(questions[e.item], "tall")
   }

@@ -10,7 +10,7 @@ test "a section's title and each new kind of question are announced" {
 }
 
 test "a tenth page gets a second digit for its number" {
-  (count, pages, digits) = each((10, 1, 1), (200, 9, 1), (220, 11, 2))
+  (count, pages, digits) = each((10, 1, 1), (196, 9, 1), (197, 10, 2))
   layout = lay_out(uniform_exam("120x160", count, four_options, "A"))
   expect (layout.page_count(), layout.template.page_number.groups.size) == (pages, digits)
 }

@@ -21,7 +21,7 @@ test "the map lists the student's, the page's and the questions' bubbles" with s
     entries = map.at("bubbles").list(entry => entry.json())
     expect entries.size == 20 + 10 + 4
     expect entries[31]
-      == `{"id":"p1-q1-choice-B","page":1,"field":"q1","group":"choice","value":"B","x":2210,"y":11400}`
+      == `{"id":"p1-q1-choice-B","page":1,"field":"q1","group":"choice","value":"B","x":2210,"y":11800}`
   })
 }
 

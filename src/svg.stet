@@ -33,7 +33,7 @@ fn draw_label(line: Label) -> Html {
   size = line.font_size()
   weight = if line.is_bold { "bold" } else { "normal" }
   x = match line.anchor {
-    :start => 0
+    :start => size / 16  // Some letters, such as J, reach back past where they start.
     :middle => width / 2
     :end => width
   }
