@@ -1,4 +1,4 @@
-// bubblesheet EXAM --out FOLDER
+// bubblesheet EXAM [--students FILE] --out FOLDER
 //
 // This is the only module that touches files. Every input is checked before anything is written.
 import cli
@@ -8,16 +8,20 @@ import system
 import ./bubble_map
 import ./exam { Exam }
 import ./layout { Layout }
+import ./roster
 import ./sheet { Sheet }
 import ./svg
 
 // Makes machine-readable answer sheets from the description of an exam.
 data Options {
-  exam: cli.File,  // the exam's description, in JSON
-  out: cli.File,   // the folder to make, which must be new or empty
+  exam: cli.File,       // the exam's description, in JSON
+  students: cli.File?,  // the student numbers, one on each line
+  out: cli.File,        // the folder to make, which must be new or empty
 }
 
-Options is cli.Cli { exam as "EXAM", out as "--out FOLDER" }
+Options is cli.Cli {
+  exam as "EXAM", students as "--students FILE", out as "--out FOLDER"
+}
 
 table Exit   | code: u8 {
   refused    | 1
@@ -27,7 +31,13 @@ table Exit   | code: u8 {
 
 data Failure { exit: Exit, message: Text }
 
-data Job { exam: Exam, layout: Layout }
+data Job { exam: Exam, layout: Layout, students: List<Text> }
+
+fn Job.summary(self) -> Text {
+  questions = @exam.questions.size.with_noun("question", "questions")
+  pages = @layout.page_count().with_noun("page", "pages")
+  "{questions} on {pages}, for {@students.size.with_noun("student", "students")}"
+}
 
 fn read_input(file: cli.File) -> Text {
   io.read_text(file.path()) catch e { fail Failure { exit: :unreadable, message: e.unquoted() } }
@@ -54,6 +64,7 @@ fn add_pages_and_reading(edit tree: TreeWriter, layout: Layout, sheet: Sheet) {
 fn add_job(edit tree: TreeWriter, job: Job) {
   tree.add_file("map.json", add => add(bubble_map.encode(job.exam.title, job.layout)))
   add_pages_and_reading(edit tree, job.layout, Sheet.key(job.exam))
+  for number in job.students { add_pages(edit tree, job.layout, Sheet.for_student(number)) }
 }
 
 // The folder appears whole or not at all, and never mixes with an earlier job's files.
@@ -74,7 +85,14 @@ fn plan(options: Options) -> Job {
   text = read_input(options.exam)
   described = exam.read(text) catch e { fail refused(options.exam, e.reason) }
   layout = Layout(described) catch e { fail refused(options.exam, e.reason) }
-  Job { exam: described, layout }
+  students: List<Text> = if options.students is some(file) {
+    listed = read_input(file)
+    roster.read(listed, described.student_digits) catch e { fail refused(file, e.reason) }
+  } else {
+    []
+  }
+
+  Job { exam: described, layout, students }
 }
 
 fn run(options: Options) {
@@ -84,6 +102,7 @@ fn run(options: Options) {
 
   job = plan(options)
   save(options.out, job)
+  Console.print(job.summary())
 }
 
 fn main() -> u8 {

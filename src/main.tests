@@ -48,6 +48,28 @@ test "the key has its answers and its page's number filled, and no student's" wi
   })
 }
 
+test "every page of a student's sheet has that number, and no answers" with scenarios {
+  with_tool(() => {
+    write_file("quiz.json", uniform_exam("120x160", 60, four_options, "B"))
+    write_file("class.txt", "07\n93\n")
+    expect run_command("quiz.json --students class.txt --out o")
+      == CommandResult { stdout: "60 questions on 2 pages, for 2 students\n" }
+    expect filled_in("o/sheets/07-p1.svg")
+      == ["p1-student-digit1-0", "p1-student-digit2-7", "p1-page-digit1-1"]
+    expect filled_in("o/sheets/93-p2.svg")
+      == ["p2-student-digit1-9", "p2-student-digit2-3", "p2-page-digit1-2"]
+  })
+}
+
+test "a bad student number stops the job" with scenarios {
+  with_tool(() => {
+    write_file("class.txt", "07\n..\n")
+    expect run_command("quiz.json --students class.txt --out o")
+      == stopped(1, `class.txt: line 2: ".." isn't a 2-digit number`)
+    expect read_file("o/sheets/07-p1.svg") is none
+  })
+}
+
 test "a title can't add markup to a sheet" with scenarios {
   with_tool(() => {
     write_file("exam.json", example_with("Physics", "<i>&"))

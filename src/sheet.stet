@@ -13,6 +13,10 @@ pub data Sheet {
   answers: List<Filling>? = none,
 }
 
+pub fn Sheet.for_student(number: Str) -> Sheet {
+  Sheet { name: "sheets/{number}", byline: "Student {number}", student: one_each(number) }
+}
+
 // The key has no student number, so it can't be taken for anyone's sheet.
 pub fn Sheet.key(exam: Exam) -> Sheet {
   Sheet { name: "key", byline: "ANSWER KEY", answers: exam.questions.map(asked => asked.key) }
@@ -29,6 +33,21 @@ pub fn Sheet.filling_of(self, shown: Block, page: Int) -> Filling {
 
 pub fn is_filled(bubble: Bubble, filling: Filling) -> Bool {
   filling[bubble.group].has(bubble.symbol)
+}
+
+// On any page, a student's sheet has the bubble for each digit of that number filled, and no
+// answer.
+pub proof fn only_the_number_is_filled(number: Str, shown: Block, bubble: Bubble, page: Int) {
+  require bubble.group < shown.groups.size
+
+  claim if Sheet.for_student(number) returns sheet
+      and sheet.filling_of(shown, page) returns filling {
+    if shown.field == :student and shown.groups.size == number.size {
+      is_filled(bubble, filling) == (bubble.symbol == number[bubble.group])
+    } else if shown.field is :question(_) {
+      not is_filled(bubble, filling)
+    }
+  }
 }
 
 data Reading is Json { filled: List<Text> }

@@ -1,0 +1,41 @@
+// Reads the list of student numbers, which has one on each line.
+import json
+import ./refusal { Refusal }
+
+// A short number isn't padded with zeros, since a dropped digit would then give a valid sheet with
+// the wrong number.
+pub fn read(text: Str, digits: Size) -> List<Text> {
+  claim if succeeds {
+    every number in result {
+      number.size == digits and number.bytes.all(byte => '0' <= byte <= '9')
+    }
+  }
+
+  claim if succeeds {
+    every j in 0..result.size {
+      every i in 0..j { result[i] != result[j] }
+    }
+  }
+
+  var line_of = Map<Text, Int>()
+  for at, line in text.trim_prefix("\u{feff}").lines() {
+    invariant every listed, _ in line_of {
+      listed.size == digits and listed.bytes.all(byte => '0' <= byte <= '9')
+    }
+
+    number = line.trim()
+    if number.is_empty() { continue }
+    if number.size != digits or not number.bytes.all(byte => byte.is_digit()) {
+      fail Refusal { reason: "line {at + 1}: {json.quote(number)} isn't a {digits}-digit number" }
+    }
+
+    if line_of.get(number) is some(earlier) {
+      fail Refusal { reason: "line {at + 1}: {number} is already on line {earlier}" }
+    }
+
+    line_of[number] = at + 1
+  }
+
+  if line_of.is_empty() { fail Refusal { reason: "it has no student numbers" } }
+  line_of.keys()
+}
