@@ -1,4 +1,4 @@
-// bubblesheet EXAM [--students FILE] --out FOLDER
+// bubblesheet EXAM [--students FILE] [--samples N] --out FOLDER
 //
 // This is the only module that touches files. Every input is checked before anything is written.
 import cli
@@ -9,6 +9,7 @@ import ./bubble_map
 import ./exam { Exam }
 import ./layout { Layout }
 import ./roster
+import ./samples
 import ./sheet { Sheet }
 import ./svg
 
@@ -16,6 +17,7 @@ import ./svg
 data Options {
   exam: cli.File,       // the exam's description, in JSON
   students: cli.File?,  // the student numbers, one on each line
+  samples: Size = 3,    // how many randomly filled samples to make
   out: cli.File,        // the folder to make, which must be new or empty
 }
 
@@ -31,7 +33,7 @@ table Exit   | code: u8 {
 
 data Failure { exit: Exit, message: Text }
 
-data Job { exam: Exam, layout: Layout, students: List<Text> }
+data Job { exam: Exam, layout: Layout, students: List<Text>, random_samples: Size }
 
 fn Job.summary(self) -> Text {
   questions = @exam.questions.size.with_noun("question", "questions")
@@ -65,6 +67,12 @@ fn add_job(edit tree: TreeWriter, job: Job) {
   tree.add_file("map.json", add => add(bubble_map.encode(job.exam.title, job.layout)))
   add_pages_and_reading(edit tree, job.layout, Sheet.key(job.exam))
   for number in job.students { add_pages(edit tree, job.layout, Sheet.for_student(number)) }
+
+  add_pages_and_reading(edit tree, job.layout, samples.blank())
+  add_pages_and_reading(edit tree, job.layout, samples.full(job.exam))
+  for number in 1..=job.random_samples {
+    add_pages_and_reading(edit tree, job.layout, samples.guessed(job.exam, number))
+  }
 }
 
 // The folder appears whole or not at all, and never mixes with an earlier job's files.
@@ -92,7 +100,7 @@ fn plan(options: Options) -> Job {
     []
   }
 
-  Job { exam: described, layout, students }
+  Job { exam: described, layout, students, random_samples: options.samples }
 }
 
 fn run(options: Options) {

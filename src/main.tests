@@ -70,6 +70,20 @@ test "a bad student number stops the job" with scenarios {
   })
 }
 
+test "each sample comes with the reading that its drawing shows" with scenarios {
+  with_tool(() => {
+    expect run_command("quiz.json --samples 1 --out o").exit_code == 0
+    for (name, count) in [("blank", 1), ("full", 25), ("random1", 4)] {
+      reading = json.parse(read_file("o/samples/{name}.json") else panic("there's a reading"))
+      filled = filled_in("o/samples/{name}-p1.svg")
+      expect reading.at("filled").decode<List<Text>>() == filled
+      expect filled.size == count
+    }
+
+    expect read_file("o/samples/random2.json") is none
+  })
+}
+
 test "a title can't add markup to a sheet" with scenarios {
   with_tool(() => {
     write_file("exam.json", example_with("Physics", "<i>&"))
