@@ -1,0 +1,34 @@
+#!/bin/sh
+# Runs a whole center's students, a very long exam, and the largest shape of each kind of question.
+set -eu
+
+example=$(dirname "$0")/../example
+
+seq 2700001 2702000 > students.txt
+"$PROGRAM" "$example/exam.json" --students students.txt --out center
+test "$(ls center/sheets | wc -l)" -eq 2000
+rm -r center
+
+# Prints an exam on paper $1, with $2 digits in a student's number, and the questions $3.
+exam() {
+  cat <<END
+{"title": "Large", "paper": "$1", "student_digits": $2,
+ "scanner": {"bubble_mm": 4, "clearance_mm": 1, "margin_mm": 10, "mark_mm": 5},
+ "sections": [{"title": "All", "questions": [$3]}]}
+END
+}
+
+answers=$(seq -s , -f '"%g"' 2000)
+exam A4 7 '{"type": "numeric", "count": 2000, "digits": 4, "answers": ['"$answers"']}' > long.json
+"$PROGRAM" long.json --samples 0 --out long
+test "$(grep -c '"field": "q' long/map.json)" -eq $((2000 * 42))
+
+nines=$(printf '%0100d' 0 | tr 0 9)
+matches=$(printf '%s-Z ' A B C D E F G H I J K L M N O)
+exam 10000x10000 100 '
+  {"type": "single", "count": 1, "options": 26, "answers": ["Z"]},
+  {"type": "matching", "count": 1, "rows": 15, "options": 11, "answers": ["'"$matches"'"]},
+  {"type": "numeric", "count": 1, "digits": 100, "decimals": 100,
+   "answers": ["-'"$nines.$nines"'"]}' > wide.json
+"$PROGRAM" wide.json --out wide
+test "$(grep -c '"p1-q' wide/key.json)" -eq $((1 + 15 + 201))
