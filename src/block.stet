@@ -28,6 +28,7 @@ pub type Block {
 }
   claim every bubble in @bubbles { encloses_circle(@frame, bubble.center, @scanner.radius) }
   claim keep_clearance(@bubbles, @scanner)
+  claim @bubbles.size == @groups.sum(group => group.symbols.size)
 
 pub spec fn keep_clearance(bubbles: [Bubble], scanner: Scanner) -> Bool {
   every j in 0..bubbles.size {
@@ -68,6 +69,7 @@ spec fn Grid.is_before(self, point: Point, group: Size, option: Size) -> Bool {
 }
 
 fn Grid.bubbles(self, groups: [Group]) -> List<Bubble> {
+  claim result.size == groups.sum(group => group.symbols.size)
   claim keep_clearance(result, @scanner)
   claim every bubble in result {
     bubble.center.x >= @scanner.radius and bubble.center.y >= @scanner.radius

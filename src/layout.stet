@@ -167,6 +167,8 @@ pub fn Layout.blocks_on(self, page: Int) -> List<Block> {
     if placed.slot.page == page { result.has(placed.block) }
   }
 
+  claim result.size == 2 + @questions.count(placed => placed.slot.page == page)
+  claim result[0] == @template.student and result[1] == @template.page_number
   claim every shown in result { is_clear(shown, @template) }
   claim every j in 0..result.size {
     every i in 0..j {
