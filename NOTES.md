@@ -19,3 +19,19 @@
 5. An upside-down sheet is always distinguishable, whichever bubbles are filled.
 6. Each student's sheet carries that student's number on every page, and no two share a number.
 7. A job that stops writes nothing, so one exam's sheets never lie beside another's map.
+
+## Other rules
+- Questions are numbered from 1, straight through the sections.
+- A list of answers has to be as long as its `count`. Letters are capitals, and a matching answer
+  names its rows in order.
+- A numeric answer fills its sign and every column, with zeros as needed. Zero is positive.
+- A student's number has exactly `student_digits` digits, and is never padded. An empty list of
+  students is refused, but `--students` may be left out.
+- The key has no student number. A random sample's number is random, and may be a real student's.
+- The same inputs always give the same files, random samples included.
+- Columns are equally wide, enough for the widest question. A heading stays with its first question.
+- Empty bubbles are printed in red, for scanners that drop that color out.
+- Titles use the printing computer's fonts, so a Hindi title needs a Devanagari font there.
+- A choice has 2 to 26 options, and a matching question up to 15 rows and 2 to 11 options. A number
+  has up to 100 digits on each side of its point, and a student's number up to 100.
+- Bubbles and marks are at least 1 mm wide, and no length is over 10 m.
