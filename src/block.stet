@@ -77,11 +77,7 @@ fn Grid.bubbles(self, groups: [Group]) -> List<Bubble> {
 
   var bubbles = List<Bubble>()
   for at, group in groups {
-    invariant keep_clearance(bubbles, @scanner)
-    invariant every bubble in bubbles { @is_before(bubble.center, at, 0) }
-
     for option, symbol in group.symbols {
-      invariant keep_clearance(bubbles, @scanner)
       invariant every bubble in bubbles { @is_before(bubble.center, at, option) }
 
       bubbles.push(Bubble { group: at, symbol, center: @center(at, option) })

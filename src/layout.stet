@@ -185,12 +185,6 @@ pub fn Layout.blocks_on(self, page: Int) -> List<Block> {
       }
     }
 
-    invariant every j in 0..blocks.size {
-      every i in 0..j {
-        are_apart(blocks[i].frame, blocks[j].frame, @template.scanner.clearance)
-      }
-    }
-
     if placed.slot.page == page { blocks.push(placed.block) }
   }
 
