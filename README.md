@@ -74,6 +74,7 @@ Only tested:
 - Reading the exam, including its lengths and the text of each answer.
 - Writing the SVG and the JSON, and keeping text and boxes clear of the bubbles. test/scanner.py
   reads back the files for random exams, and checks the geometry, the map and the key.
+- That each block, including the student's number, has the right lines of bubbles.
 - That each question takes the first place with room for it.
 - That the folder is whole or absent after a crash, a failing disk, or two jobs at once.
 
