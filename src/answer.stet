@@ -29,6 +29,59 @@ spec fn can_express(group: Group, symbols: [u8]) -> Bool {
     and every at, symbol in symbols { not symbols[..at].has(symbol) }
 }
 
+pub spec fn fits(filling: Filling, groups: [Group]) -> Bool {
+  filling.size == groups.size and every at, group in groups { can_express(group, filling[at]) }
+}
+
+// Whether the filled bubbles say all that the written answer does, and nothing else. This goes by
+// the answer's own bytes, and shares nothing with the code that reads it.
+pub spec fn says(filling: Filling, answer: [u8], shape: Shape) -> Bool {
+  match shape {
+    :single(_) | :multiple(_) => filling.size == 1 and filling[0] == answer
+    :matching(_, _) => says_matches(filling, answer)
+    :numeric(digits, _) => says_number(filling, answer, digits)
+  }
+}
+
+spec fn says_matches(filling: Filling, answer: [u8]) -> Bool {
+  words = answer.word_list()
+  words.size == filling.size and every row, word in words {
+    word.size >= 2 and word[0] == 'A' + row and word[1] == '-' and word[2..] == filling[row]
+  }
+}
+
+// Column 0 is the sign, and column `digits` the units. A digit that has no column has to be zero.
+spec fn says_number(filling: Filling, answer: [u8], digits: Int) -> Bool {
+  is_plain_number(answer)
+    and filling.size > digits >= 0
+    and filling[0] == [if is_below_zero(answer) { '-' } else { '+' }]
+    and every power: Int {
+      if 1 <= digits - power < filling.size {
+        filling[digits - power] == [written_digit(answer, power)]
+      } else {
+        written_digit(answer, power) == '0'
+      }
+    }
+}
+
+spec fn point_in(answer: [u8]) -> Int { answer.find('.') else answer.size }
+
+spec fn is_plain_number(answer: [u8]) -> Bool {
+  (any byte in answer { byte is '0'..='9' }) and every at, byte in answer {
+    byte is '0'..='9' or at == point_in(answer) or (at == 0 and byte is '+' | '-')
+  }
+}
+
+spec fn is_below_zero(answer: [u8]) -> Bool {
+  answer.first() == '-' and any byte in answer { byte is '1'..='9' }
+}
+
+// The digit that counts for ten to this power, by its distance from the point.
+spec fn written_digit(answer: [u8], power: Int) -> u8 {
+  at = if power >= 0 { point_in(answer) - 1 - power } else { point_in(answer) - power }
+  if answer.get(at) is some(byte) and byte is '0'..='9' { byte } else { '0' }
+}
+
 fn check_group(group: Group, symbols: [u8]) {
   claim succeeds == can_express(group, symbols)
 
@@ -43,6 +96,11 @@ fn check_group(group: Group, symbols: [u8]) {
 
 // Reads matches such as "A-PQ B-R".
 fn read_matches(answer: Str, rows: RowCount) -> Filling {
+  claim if succeeds { result.size == rows and says_matches(result, answer) }
+  claim if fails {
+    every filling: Filling { not (filling.size == rows and says_matches(filling, answer)) }
+  }
+
   words = answer.bytes.words().list()
   if words.size != rows { fail Problem.bad_rows }
 
@@ -64,6 +122,12 @@ fn is_zeros(digits: [u8]) -> Bool { digits.all(digit => digit == '0') }
 
 // Reads a number such as "7", "+7", "-12.5" or ".25". Zero is never negative.
 fn read_number(answer: [u8]) -> Number {
+  claim succeeds == is_plain_number(answer)
+  claim if succeeds { result.is_negative == is_below_zero(answer) }
+  claim if succeeds {
+    every power: Int { digit_at(result, power) == written_digit(answer, power) }
+  }
+
   has_minus = answer.starts_with("-")
   unsigned = if has_minus or answer.starts_with("+") { answer[1..] } else { answer }
   (whole, after_point) = unsigned.cut('.')
@@ -130,9 +194,13 @@ fn Number.filling(self) -> Filling {
 
 // Returns the bubbles that express this answer, or fails with the reason that none do.
 pub fn fill(shape: Shape, answer: Str) -> Filling {
-  claim if succeeds { result.size == shape.groups().size }
-  claim if succeeds {
-    every at, group in shape.groups() { can_express(group, result[at]) }
+  claim if succeeds { fits(result, shape.groups()) and says(result, answer, shape) }
+
+  // An answer is only refused if there's no way to fill the bubbles that says it.
+  claim if fails {
+    every other: Filling {
+      not (fits(other, shape.groups()) and says(other, answer, shape))
+    }
   }
 
   filling: Filling = match shape {

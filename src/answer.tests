@@ -42,6 +42,18 @@ test "a number is never rounded or cut" {
   ) fails :not_a_number
 }
 
+test "an answer that only begins well isn't keyed as its beginning" {
+  expect fill(
+    :numeric(4, 2),
+    each("9.80 to 9.82", "1,250", "1 250", "2.5cm", "3-4", "7 "),
+  ) fails :not_a_number
+  expect fill(
+    each(Shape.single(4), Shape.multiple(4)),
+    each("A,C", "A C", "A or C", "A/C"),
+  ) fails :no_bubble
+  expect fill(:matching(2, 3), each("A-P,Q B-R", "A-P B-Q;", "A-P-Q B-R")) fails :no_bubble
+}
+
 type Thousandths = Int where -200_000 <= it <= 200_000
 
 test "a number is accepted just when it fits, and reads back the same" (value: Thousandths) {
