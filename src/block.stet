@@ -28,7 +28,20 @@ pub type Block {
 }
   claim every bubble in @bubbles { encloses_circle(@frame, bubble.center, @scanner.radius) }
   claim keep_clearance(@bubbles, @scanner)
-  claim @bubbles.size == @groups.sum(group => group.symbols.size)
+  claim stand_for(@bubbles, @groups)
+
+// Whether each group's symbols all have a bubble, and there are no other bubbles.
+pub spec fn stand_for(bubbles: [Bubble], groups: [Group]) -> Bool {
+  bubbles.size == groups.sum(group => group.symbols.size)
+    and (every bubble in bubbles {
+      bubble.group < groups.size and groups[bubble.group].symbols.has(bubble.symbol)
+    })
+    and every at, group in groups {
+      every symbol in group.symbols {
+        any bubble in bubbles { bubble.group == at and bubble.symbol == symbol }
+      }
+    }
+}
 
 pub spec fn keep_clearance(bubbles: [Bubble], scanner: Scanner) -> Bool {
   every j in 0..bubbles.size {
@@ -69,7 +82,7 @@ spec fn Grid.is_before(self, point: Point, group: Size, option: Size) -> Bool {
 }
 
 fn Grid.bubbles(self, groups: [Group]) -> List<Bubble> {
-  claim result.size == groups.sum(group => group.symbols.size)
+  claim stand_for(result, groups)
   claim keep_clearance(result, @scanner)
   claim every bubble in result {
     bubble.center.x >= @scanner.radius and bubble.center.y >= @scanner.radius
@@ -89,7 +102,7 @@ fn Grid.bubbles(self, groups: [Group]) -> List<Bubble> {
 
 // The block begins at the origin. Its labels and boxes have to be above the grid or to its left.
 fn Grid.block(self, field: Field, groups: [Group], labels: [Label], boxes: [Rect]) -> Block {
-  claim result.field == field and result.scanner == @scanner
+  claim result.field == field and result.groups == groups and result.scanner == @scanner
 
   bubbles = @bubbles(groups)
   var width = 0, height = 0
@@ -118,7 +131,7 @@ pub fn rows(
   scanner: Scanner,
   row_letters: [u8] = [],
 ) -> Block {
-  claim result.field == field and result.scanner == scanner
+  claim result.field == field and result.groups == groups and result.scanner == scanner
 
   left = caption.frame.right() + scanner.gap()
   var labels: List<Label> = [caption]
@@ -139,7 +152,7 @@ pub fn columns(
   scanner: Scanner,
   point_at: Size? = none,
 ) -> Block {
-  claim result.field == field and result.scanner == scanner
+  claim result.field == field and result.groups == groups and result.scanner == scanner
 
   side = scanner.diameter()
   corner = Point { x: caption.frame.right() + scanner.gap(), y: side + scanner.gap() }
@@ -159,6 +172,7 @@ pub fn columns(
 
 pub fn for_question(number: Int, last_number: Int, shape: Shape, scanner: Scanner) -> Block {
   claim result.field == :question(number) and result.scanner == scanner
+  claim shape.has_groups(result.groups)
 
   field: Field = :question(number)
   numbered = caption("{number}", "{last_number}", scanner)
@@ -174,7 +188,7 @@ pub fn for_question(number: Int, last_number: Int, shape: Shape, scanner: Scanne
 
 // Returns the block with its top left corner here.
 pub fn Block.placed_at(self, corner: Point) -> Block {
-  claim result.field == @field and result.scanner == @scanner
+  claim result.field == @field and result.groups == @groups and result.scanner == @scanner
   claim result.frame == Rect { ..@frame, left: corner.x, top: corner.y }
 
   offset = Point { x: corner.x - @frame.left, y: corner.y - @frame.top }

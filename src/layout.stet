@@ -4,7 +4,7 @@ import ./exam { Exam, Question }
 import ./geometry { Point, Rect, Scanner, all_apart, are_apart, encloses }
 import ./label { Label }
 import ./packing { Slot, Space, precedes }
-import ./question { Shape }
+import ./question { Shape, are_digits }
 import ./refusal { Refusal }
 import ./template { Template }
 
@@ -89,20 +89,23 @@ fn does_not_fit(question: Question, how: Str) -> Refusal {
   }
 }
 
-// Whether the layout has each of the exam's questions once, in order, on its paper and at its
-// spacing.
+// Whether the layout has each of the exam's questions once, in order and in its shape, on its paper
+// and at its spacing.
 spec fn Layout.is_of(self, exam: Exam) -> Bool {
   @template.paper == exam.paper
     and @template.scanner == exam.scanner
+    and are_digits(@template.student.groups, exam.student_digits)
     and @questions.size == exam.questions.size
     and every at, question in exam.questions {
       @questions[at].block.field == :question(question.number)
+        and question.shape.has_groups(@questions[at].block.groups)
     }
 }
 
 // All columns are wide enough for the widest block, so any block can go in any column.
 fn arrange(exam: Exam, template: Template) -> Layout {
   require template.paper == exam.paper, template.scanner == exam.scanner
+  proved require are_digits(template.student.groups, exam.student_digits)
 
   claim if succeeds { result.is_of(exam) }
 

@@ -4,7 +4,7 @@ import ./block { Block }
 import ./exam { Exam }
 import ./geometry { Paper, Point, Rect, Scanner, all_apart, encloses }
 import ./label { Label }
-import ./question { digit_groups }
+import ./question { are_digits, digit_groups }
 import ./refusal { Refusal }
 
 const instructions = "Fill each bubble completely, in black or blue. Don't write near the squares."
@@ -39,6 +39,7 @@ pub type Template {
   claim @printable.top == @scanner.margin
     and @printable.height == @paper.height - 2 * @scanner.margin
   claim @student.scanner == @scanner and @page_number.scanner == @scanner
+  claim @student.field == :student and @page_number.field == :page
   claim is_turned(@marks.orientation, @marks.blank, @paper)
   claim have_room(frames(@marks, @header, @student, @page_number), @printable, @scanner.clearance)
 
@@ -128,6 +129,9 @@ pub fn Template.new(exam: Exam, page_digits: Size) -> Template {
   claim if succeeds {
     result.paper == exam.paper and result.scanner == exam.scanner
   }
+
+  claim if succeeds { are_digits(result.student.groups, exam.student_digits) }
+  claim if succeeds { are_digits(result.page_number.groups, page_digits) }
 
   (paper, scanner) = (exam.paper, exam.scanner)
   printable = Rect {
