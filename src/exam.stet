@@ -3,19 +3,35 @@ import json { Json }
 import scan
 import ./answer
 import ./geometry { Paper, Scanner, units_per_mm }
-import ./question { ChoiceCount, DecimalCount, DigitCount, Filling, MatchCount, RowCount, Shape }
+import ./question {
+  ChoiceCount, DecimalCount, DigitCount, Filling, Group, MatchCount, RowCount, Shape,
+}
 import ./refusal { Refusal }
 
-pub data Exam {
-  title: Text,
-  paper: Paper,
-  scanner: Scanner,
-  student_digits: DigitCount,
-  questions: List<Question>,
+pub type Exam {
+  pub readonly title: Text,
+  pub readonly paper: Paper,
+  pub readonly scanner: Scanner,
+  pub readonly student_digits: DigitCount,
+  pub readonly questions: List<Question>,
+}
+  // Questions are numbered from 1, straight through the sections.
+  claim are_numbered(@questions)
+
+spec fn are_numbered(questions: [Question]) -> Bool {
+  every at, asked in questions { asked.number == at + 1 }
 }
 
-// Questions are numbered from 1, straight through the sections.
-pub data Question { number: Int, section: Text, starts_section: Bool, shape: Shape, key: Filling }
+pub type Question {
+  pub readonly number: Int,
+  pub readonly section: Text,
+  pub readonly starts_section: Bool,
+  pub readonly shape: Shape,
+  pub readonly key: Filling,
+}
+  claim every groups: List<Group> {
+    if @shape.has_groups(groups) { answer.fits(@key, groups) }
+  }
 
 // The rest of these types are the file as staff write it.
 
@@ -90,6 +106,8 @@ fn ScannerLimits.in_units(self) -> Scanner {
 }
 
 fn Run.parts(self) -> (Shape, QuestionCount, [Text]) {
+  claim written_as(result.0, result.2) == @written()
+
   match self {
     :single(run) => (:single(run.options), run.count, run.answers)
     :multiple(run) => (:multiple(run.options), run.count, run.answers)
@@ -98,9 +116,44 @@ fn Run.parts(self) -> (Shape, QuestionCount, [Text]) {
   }
 }
 
+// One question, as the file has it.
+spec data Written { shape: Shape, answer: Text }
+
+spec fn written_as(shape: Shape, answers: [Text]) -> [Written] {
+  answers.map(text => Written { shape, answer: text })
+}
+
+spec fn Run.written(self) -> [Written] {
+  match self {
+    :single(run) => written_as(:single(run.options), run.answers)
+    :multiple(run) => written_as(:multiple(run.options), run.answers)
+    :matching(run) => written_as(:matching(run.rows, run.options), run.answers)
+    :numeric(run) => written_as(:numeric(run.digits, run.decimals), run.answers)
+  }
+}
+
+spec fn Section.written(self) -> [Written] { @questions.flat_map(run => run.written()) }
+
+spec fn are_as_written(questions: [Question], written: [Written]) -> Bool {
+  questions.size == written.size and every at, asked in questions {
+    asked.shape == written[at].shape and answer.says(asked.key, written[at].answer, asked.shape)
+  }
+}
+
 fn add_questions(edit questions: List<Question>, section: Section) {
+  proved require are_numbered(questions)
+
+  claim (old questions).is_prefix_of(questions) and are_numbered(questions)
+  claim if succeeds {
+    are_as_written(questions[old questions.size..], section.written())
+  }
+
   first_number = questions.size + 1
-  for run in section.questions {
+  for run_at, run in section.questions {
+    spec earlier = section.questions[..run_at].flat_map(done => done.written())
+
+    invariant are_as_written(questions[old questions.size..], earlier)
+
     (shape, count, answers) = run.parts()
 
     // One answer left out would shift the key of every question after it.
@@ -111,7 +164,12 @@ fn add_questions(edit questions: List<Question>, section: Section) {
       }
     }
 
-    for written in answers {
+    for at, written in answers {
+      invariant are_as_written(
+        questions[old questions.size..],
+        earlier + written_as(shape, answers[..at]),
+      )
+
       number = questions.size + 1
       key = answer.fill(shape, written) catch problem {
         fail Refusal {
@@ -135,6 +193,11 @@ fn with_line(error: json.Error, text: Str) -> Text {
 }
 
 pub fn read(text: Str) -> Exam {
+  // No question is dropped, added or moved, and each one's key says its own answer.
+  claim if succeeds and json.decode_strict<ExamFile>(text) returns decoded {
+    are_as_written(result.questions, decoded.sections.flat_map(section => section.written()))
+  }
+
   file = json.decode_strict<ExamFile>(text) catch e { fail Refusal { reason: with_line(e, text) } }
 
   paper = read_paper(file.paper) else fail Refusal {

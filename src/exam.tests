@@ -35,6 +35,11 @@ test "a missing answer is noticed" {
     == "Chemistry, from question 26: the count is 2, but the list has 1 answer"
 }
 
+test "an answer too many is noticed" {
+  expect refusal_of(example_with(`"-286", `, `"-286", "1", `))
+    == "Chemistry, from question 26: the count is 2, but the list has 3 answers"
+}
+
 test "a mistake in the file is located" {
   expect refusal_of(example_with(`"digits": 3`, `"digits": 3, "decimal": 1`))
     == `"sections[1].questions[3]": line 18: decimal isn't allowed here. Did you mean decimals?`
