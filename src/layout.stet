@@ -91,7 +91,7 @@ fn does_not_fit(question: Question, how: Str) -> Refusal {
 
 // Whether the layout has each of the exam's questions once, in order and in its shape, on its paper
 // and at its spacing.
-spec fn Layout.is_of(self, exam: Exam) -> Bool {
+pub spec fn Layout.is_of(self, exam: Exam) -> Bool {
   @template.paper == exam.paper
     and @template.scanner == exam.scanner
     and are_digits(@template.student.groups, exam.student_digits)
@@ -137,8 +137,26 @@ fn arrange(exam: Exam, template: Template) -> Layout {
   }
 }
 
+// Whether the page's block has a line of bubbles for each digit of this number.
+pub spec fn Layout.can_number(self, number: Int) -> Bool {
+  signed_decimal(number).size <= @template.page_number.groups.size
+}
+
+proof fn smaller_is_no_longer(small: Int, large: Int) {
+  require 0 <= small <= large
+
+  claim decimal(small).size <= decimal(large).size
+
+  if small >= 10 { smaller_is_no_longer(small / 10, large / 10) }
+}
+
 pub fn Layout.new(exam: Exam) -> Layout {
   claim if succeeds { result.is_of(exam) }
+  claim if succeeds {
+    every number in 1..=result.page_count() { result.can_number(number) }
+  } by {
+    smaller_is_no_longer(number, result.page_count())
+  }
 
   // The page's number takes room, and how much depends on how many pages there turn out to be.
   var page_digits = 1

@@ -33,7 +33,13 @@ table Exit   | code: u8 {
 
 data Failure { exit: Exit, message: Text }
 
-data Job { exam: Exam, layout: Layout, students: List<Text>, random_samples: Size }
+// These claims are what the proofs in sheet.stet require.
+type Job { exam: Exam, layout: Layout, students: List<Text>, random_samples: Size }
+  claim @layout.is_of(@exam)
+  claim every number in 1..=@layout.page_count() { @layout.can_number(number) }
+  claim every number in @students {
+    number.size == @exam.student_digits and every byte in number.bytes { byte is '0'..='9' }
+  }
 
 fn Job.summary(self) -> Text {
   questions = @exam.questions.size.with_noun("question", "questions")

@@ -61,6 +61,17 @@ test "every page of a student's sheet has that number, and no answers" with scen
   })
 }
 
+test "the eleventh page isn't numbered as the first" with scenarios {
+  with_tool(() => {
+    write_file("quiz.json", uniform_exam("120x160", 230, four_options, "B"))
+    expect run_command("quiz.json --samples 0 --out o")
+      == CommandResult { stdout: "230 questions on 11 pages, for 0 students\n" }
+    expect filled_in("o/samples/blank-p01.svg") == ["p1-page-digit1-0", "p1-page-digit2-1"]
+    expect filled_in("o/samples/blank-p10.svg") == ["p10-page-digit1-1", "p10-page-digit2-0"]
+    expect filled_in("o/samples/blank-p11.svg") == ["p11-page-digit1-1", "p11-page-digit2-1"]
+  })
+}
+
 test "a bad student number stops the job" with scenarios {
   with_tool(() => {
     write_file("class.txt", "07\n..\n")

@@ -4,7 +4,7 @@ import ./answer { one_each }
 import ./block { Block, Bubble }
 import ./exam { Exam }
 import ./layout { Layout }
-import ./question { Filling }
+import ./question { Filling, Group }
 
 pub data Sheet {
   name: Text,  // How the names of its files begin.
@@ -47,6 +47,65 @@ pub proof fn only_the_number_is_filled(number: Str, shown: Block, bubble: Bubble
     } else if shown.field is :question(_) {
       not is_filled(bubble, filling)
     }
+  }
+}
+
+// Whether the bubbles that are filled in this one of the block's groups are just these symbols'.
+spec fn shows(shown: Block, filling: Filling, group: Int, symbols: [u8]) -> Bool {
+  filling.size == shown.groups.size and every symbol: u8 {
+    symbols.has(symbol) == any bubble in shown.bubbles {
+      bubble.group == group and bubble.symbol == symbol and is_filled(bubble, filling)
+    }
+  }
+}
+
+proof fn digit_has_a_bubble(group: Group, digit: u8) {
+  require group.runs_from('0', 10), digit is '0'..='9'
+
+  claim group.symbols.has(digit)
+
+  prove group.symbols[digit - '0'] == digit
+}
+
+pub proof fn the_whole_student_number_is_shown(exam: Exam, layout: Layout, number: Str, page: Int) {
+  spec shown = layout.template.student
+
+  require layout.is_of(exam), number.size == exam.student_digits
+  require every digit in number.bytes { digit is '0'..='9' }
+
+  claim if Sheet.for_student(number) returns sheet
+      and sheet.filling_of(shown, page) returns filling {
+    every at, digit in number.bytes { shows(shown, filling, at, [digit]) }
+  }
+
+  prove every at, digit in number.bytes { shown.groups[at].symbols.has(digit) } by {
+    digit_has_a_bubble(shown.groups[at], digit)
+  }
+}
+
+pub proof fn the_whole_page_number_is_shown(layout: Layout, sheet: Sheet, page: Size) {
+  spec shown = layout.template.page_number
+  spec number = zero_padded(page + 1, shown.groups.size)
+
+  require layout.can_number(page + 1)
+
+  claim if sheet.filling_of(shown, page) returns filling {
+    every at, digit in number { shows(shown, filling, at, [digit]) }
+  }
+
+  number_reads_back(page + 1, shown.groups.size)
+  prove every at, digit in number { shown.groups[at].symbols.has(digit) } by {
+    digit_has_a_bubble(shown.groups[at], digit)
+  }
+}
+
+pub proof fn the_whole_answer_is_shown(exam: Exam, layout: Layout, at: Size, page: Int) {
+  require layout.is_of(exam), at < exam.questions.size
+
+  spec shown = layout.questions[at].block
+
+  claim if Sheet.key(exam) returns sheet and sheet.filling_of(shown, page) returns filling {
+    every group, symbols in exam.questions[at].key { shows(shown, filling, group, symbols) }
   }
 }
 

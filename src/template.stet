@@ -40,6 +40,7 @@ pub type Template {
     and @printable.height == @paper.height - 2 * @scanner.margin
   claim @student.scanner == @scanner and @page_number.scanner == @scanner
   claim @student.field == :student and @page_number.field == :page
+  claim are_digits(@page_number.groups, @page_number.groups.size)
   claim is_turned(@marks.orientation, @marks.blank, @paper)
   claim have_room(frames(@marks, @header, @student, @page_number), @printable, @scanner.clearance)
 
