@@ -2,9 +2,23 @@
 import json
 import ./refusal { Refusal }
 
+// Whether the numbers are just those on the lines that aren't blank.
+spec fn are_listed(numbers: [Text], lines: [Str]) -> Bool {
+  (every line in lines {
+    line.trim().is_empty() or any number in numbers { number == line.trim() }
+  })
+    and every number in numbers {
+      any line in lines { number == line.trim() }
+    }
+}
+
 // A short number isn't padded with zeros, since a dropped digit would then give a valid sheet with
 // the wrong number.
 pub fn read(text: Str, digits: Size) -> List<Text> {
+  spec lines = text.trim_prefix("\u{feff}").lines()
+
+  // Nobody is left out or added, and no number is changed.
+  claim if succeeds { are_listed(result, lines) }
   claim if succeeds {
     every number in result {
       number.size == digits and number.bytes.all(byte => '0' <= byte <= '9')
@@ -19,6 +33,7 @@ pub fn read(text: Str, digits: Size) -> List<Text> {
 
   var line_of = Map<Text, Int>()
   for at, line in text.trim_prefix("\u{feff}").lines() {
+    invariant are_listed(line_of.keys(), lines[..at])
     invariant every listed, _ in line_of {
       listed.size == digits and listed.bytes.all(byte => '0' <= byte <= '9')
     }

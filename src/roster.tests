@@ -3,7 +3,7 @@ test "a spreadsheet's export is read, with its leading zeros" {
 }
 
 test "a number that the bubbles can't express is refused" {
-  number = each("12", "1234", "12a", "-12", "1 2", "१")
+  number = each("12", "1234", "12a", "-12", "1 2", "१", "121 122", "121,122")
   expect read("120\n{number}", 3) fails Refusal { .. }
   expect read("120\n12", 3) fails Refusal { reason: `line 2: "12" isn't a 3-digit number` }
 }
@@ -14,4 +14,9 @@ test "two students can't share a number" {
 
 test "an empty list is refused" {
   expect read(each("", "\n \n"), 3) fails Refusal { reason: "it has no student numbers" }
+}
+
+test "every number that there are digits for is accepted" {
+  numbers = List.filled_by(1000, at => (999 - at).zero_pad(3))
+  expect read(numbers.join("\n"), 3) == numbers
 }
