@@ -96,6 +96,14 @@ fn read_paper(text: Str) -> Paper? {
   Paper { width: try read_width(width), height: try read_width(try height) }
 }
 
+// The file has tenths of a millimeter, and a Scanner has hundredths.
+spec fn ScannerLimits.are_kept_by(self, scanner: Scanner) -> Bool {
+  2 * scanner.radius == 10 * @bubble_mm.units
+    and scanner.clearance == 10 * @clearance_mm.units
+    and scanner.margin == 10 * @margin_mm.units
+    and scanner.mark_size == 10 * @mark_mm.units
+}
+
 fn ScannerLimits.in_units(self) -> Scanner {
   Scanner {
     radius: to_units(@bubble_mm) / 2,
@@ -196,6 +204,10 @@ pub fn read(text: Str) -> Exam {
   // No question is dropped, added or moved, and each one's key says its own answer.
   claim if succeeds and json.decode_strict<ExamFile>(text) returns decoded {
     are_as_written(result.questions, decoded.sections.flat_map(section => section.written()))
+  }
+
+  claim if succeeds and json.decode_strict<ExamFile>(text) returns decoded {
+    decoded.scanner.are_kept_by(result.scanner) and result.student_digits == decoded.student_digits
   }
 
   file = json.decode_strict<ExamFile>(text) catch e { fail Refusal { reason: with_line(e, text) } }

@@ -25,6 +25,16 @@ test "lengths become hundredths of a millimeter" {
     is none
 }
 
+// ISO 216 gives the A sizes. The others are 8.5 inches by 11 and by 14.
+test read_paper {
+  "A3"      => Paper { width: 29_700, height: 42_000 }
+  "a4"      => Paper { width: 21_000, height: 29_700 }
+  "A5"      => Paper { width: 14_800, height: 21_000 }
+  "LETTER"  => Paper { width: 17 * 2540 / 2, height: 11 * 2540 }
+  "Legal"   => Paper { width: 17 * 2540 / 2, height: 14 * 2540 }
+  "297x210" => Paper { width: 29_700, height: 21_000 }
+}
+
 test "an answer that can't be expressed is named" {
   expect refusal_of(example_with(`"-286"`, `"-285.8"`))
     == `Chemistry, question 26: its bubbles can't express "-285.8": it has too many digits after the point`

@@ -89,6 +89,7 @@ def check_geometry(root, exam, bubble_map, centers):
     assert root.get("viewBox") == f"0 0 {width} {height}"
     assert (root.get("width"), root.get("height")) == (f"{width / 100:.2f}mm", f"{height / 100:.2f}mm")
     assert bubble_map["paper"] == {"width": width, "height": height}
+    assert (bubble_map["units_per_mm"], bubble_map["clearance"]) == (100, clearance)
     assert not any(element.get("transform") for element in root.iter())
     for group in root.findall(SVG + "g"):
         for circle in group.findall(SVG + "circle"):
