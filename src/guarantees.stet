@@ -87,3 +87,14 @@ pub proof fn upside_down_is_distinguishable(layout: Layout, page: Int, probe: Po
   claim every placed in layout.questions { not covers(placed.slot.frame, x, y) }
   claim not covers(layout.template.header.frame, x, y)
 }
+
+// A scanner aligns on the corner marks, and not on the paper. They land on each other when the
+// sheet is turned, so the two ways of aligning agree.
+pub proof fn corner_marks_align_either_way_up(layout: Layout, probe: Point) {
+  spec marks = layout.template.marks
+  spec x = layout.template.paper.width - probe.x
+  spec y = layout.template.paper.height - probe.y
+
+  claim covers(marks.top_left, probe.x, probe.y) == covers(marks.bottom_right, x, y)
+  claim covers(marks.top_right, probe.x, probe.y) == covers(marks.bottom_left, x, y)
+}

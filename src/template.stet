@@ -42,6 +42,8 @@ pub type Template {
   claim @student.field == :student and @page_number.field == :page
   claim are_digits(@page_number.groups, @page_number.groups.size)
   claim is_turned(@marks.orientation, @marks.blank, @paper)
+  claim is_turned(@marks.top_left, @marks.bottom_right, @paper)
+  claim is_turned(@marks.top_right, @marks.bottom_left, @paper)
   claim have_room(frames(@marks, @header, @student, @page_number), @printable, @scanner.clearance)
 
 // Whether half a turn of the paper takes `from` exactly onto `to`.

@@ -12,9 +12,9 @@ import subprocess
 from collections import defaultdict
 from decimal import Decimal
 from pathlib import Path
-from xml.etree import ElementTree
 
-SVG = "{http://www.w3.org/2000/svg}"
+from printer import print_page
+
 JOB = Path("job")
 TITLES = ["Physics", "भौतिकी & <रसायन>", "W" * 40, "Organic and Inorganic Chemistry, Part Two", "a\x01\nb"]
 rng = random.Random(1)
@@ -63,12 +63,6 @@ def random_exam():
     }
 
 
-def edges_of_element(element):
-    x, y, width, height = (int(element.get(name)) for name in ["x", "y", "width", "height"])
-    half = int(element.get("stroke-width", 0)) // 2
-    return (x - half, y - half, x + width + half, y + height + half)
-
-
 def edges_of_mark(mark):
     return (mark["left"], mark["top"], mark["left"] + mark["width"], mark["top"] + mark["height"])
 
@@ -82,38 +76,63 @@ def overlap(a, b):
     return a[0] < b[2] and b[0] < a[2] and a[1] < b[3] and b[1] < a[3]
 
 
-def check_geometry(root, exam, bubble_map, centers):
+def limits_of(exam):
+    """Returns a bubble's radius, its clearance, the margin and a mark's side."""
     limits = {name: round(length * 100) for name, length in exam["scanner"].items()}
-    radius, clearance, margin = limits["bubble_mm"] // 2, limits["clearance_mm"], limits["margin_mm"]
-    width, height = (round(float(side) * 100) for side in exam["paper"].split("x"))
-    assert root.get("viewBox") == f"0 0 {width} {height}"
-    assert (root.get("width"), root.get("height")) == (f"{width / 100:.2f}mm", f"{height / 100:.2f}mm")
-    assert bubble_map["paper"] == {"width": width, "height": height}
-    assert (bubble_map["units_per_mm"], bubble_map["clearance"]) == (100, clearance)
-    assert not any(element.get("transform") for element in root.iter())
-    for group in root.findall(SVG + "g"):
-        for circle in group.findall(SVG + "circle"):
-            inked = int(circle.get("r")) + int(group.get("stroke-width")) / 2
-            assert inked == radius == bubble_map["bubble_radius"]
+    return limits["bubble_mm"] // 2, limits["clearance_mm"], limits["margin_mm"], limits["mark_mm"]
 
-    # Everything else that's printed is a mark, a box to write in, or a clipped line of text.
-    others = [part for part in root if part.tag != SVG + "g" and part.get("class") != "paper"]
-    ink = [edges_of_element(part) for part in others]
-    for left, top, right, bottom in ink:
+
+def paper_of(exam):
+    return tuple(round(float(side) * 100) for side in exam["paper"].split("x"))
+
+
+def check_colors(ink):
+    """Marks are solid black, an empty bubble drops out, and nothing is painted over in white."""
+    fills_and_strokes = {
+        "mark": [("black", "none")],
+        "circle": [("black", "black"), ("none", "red")],
+        "symbol": [("red", "none")],
+        "rect": [("none", "red")],
+        "label": [("black", "none")],
+    }
+    for part in ink:
+        assert (part.fill, part.stroke) in fills_and_strokes["mark" if part.name == "mark" else part.shape], part
+
+
+def check_clearances(ink, exam):
+    radius, clearance, margin, _ = limits_of(exam)
+    width, height = paper_of(exam)
+    for left, top, right, bottom in (part.edges for part in ink):
         assert margin <= left <= right <= width - margin and margin <= top <= bottom <= height - margin
 
+    # Besides the bubbles and their symbols, there are marks, boxes to write in and lines of text.
+    others = [part.edges for part in ink if part.shape in ["rect", "label"]]
+    centers = [part.center for part in ink if part.shape == "circle"]
     for at, (x, y) in enumerate(centers):
-        assert min(x, y, width - x, height - y) >= margin + radius
         assert all(math.dist((x, y), other) >= 2 * radius + clearance for other in centers[:at])
-        assert all(distance_to(edges, x, y) >= radius + clearance for edges in ink)
+        assert all(distance_to(edges, x, y) >= radius + clearance for edges in others)
 
+
+def check_marks(ink, exam, bubble_map):
+    """Follows README.md's steps for finding which way up a page is, with the page both ways up."""
+    width, height = paper_of(exam)
+    *_, side = limits_of(exam)
     marks = {name: edges_of_mark(mark) for name, mark in bubble_map["marks"].items()}
-    blank = marks.pop("blank")
-    assert [edges_of_element(part) for part in others if part.get("class") == "mark"] == [*marks.values()]
-    left, top, right, bottom = marks["orientation"]
-    assert blank == (width - right, height - bottom, width - left, height - top)
-    assert not any(overlap(blank, edges) for edges in ink)
-    assert all(distance_to(blank, x, y) >= radius for x, y in centers)
+    assert all(mark["width"] == mark["height"] == side for mark in bubble_map["marks"].values())
+
+    def turned(edges):
+        left, top, right, bottom = edges
+        return (width - right, height - bottom, width - left, height - top)
+
+    def seen_at(edges):
+        found = [(part.shape, part.edges, part.fill) for part in ink if overlap(edges, part.edges)]
+        return "white" if not found else "black" if found == [("rect", edges, "black")] else "smudged"
+
+    assert [part.edges for part in ink if part.name == "mark"] == [marks[name] for name in marks if name != "blank"]
+    for corner in ["top_left", "top_right", "bottom_left", "bottom_right"]:
+        assert seen_at(marks[corner]) == seen_at(turned(marks[corner])) == "black"
+    assert (seen_at(marks["orientation"]), seen_at(marks["blank"])) == ("black", "white")
+    assert (seen_at(turned(marks["orientation"])), seen_at(turned(marks["blank"]))) == ("white", "black")
 
 
 def scan(name, exam, bubble_map):
@@ -122,15 +141,18 @@ def scan(name, exam, bubble_map):
     paths = sorted(JOB.glob(f"{name}-p*.svg"))
     assert len(paths) == bubble_map["pages"]
     for page, path in enumerate(paths, 1):
-        root = ElementTree.parse(path).getroot()
+        ink = print_page(path, *paper_of(exam))
         entries = [entry for entry in bubble_map["bubbles"] if entry["page"] == page]
-        circles = [(circle, (int(circle.get("cx")), int(circle.get("cy")))) for circle in root.iter(SVG + "circle")]
-        drawn = sorted((circle.get("id"), center) for circle, center in circles)
+        circles = [part for part in ink if part.shape == "circle"]
+        drawn = sorted((circle.name, circle.center) for circle in circles)
         assert drawn == sorted((entry["id"], (entry["x"], entry["y"])) for entry in entries)
+        assert all(circle.edges[2] - circle.edges[0] == 2 * bubble_map["bubble_radius"] for circle in circles)
+        check_colors(ink)
+        check_marks(ink, exam, bubble_map)
         if name == "key":
-            check_geometry(root, exam, bubble_map, [center for _, center in circles])
+            check_clearances(ink, exam)
 
-        black = {center for circle, center in circles if circle.get("fill") == "black"}
+        black = {circle.center for circle in circles if circle.fill == "black"}
         on_page = [entry for entry in entries if (entry["x"], entry["y"]) in black]
         assert int(values_of("page", on_page)) == page
         filled += on_page
@@ -170,6 +192,9 @@ def check_questions_are_whole(bubble_map, count):
 
 def check_job(exam, student):
     bubble_map = json.loads((JOB / "map.json").read_bytes())
+    radius, clearance, *_ = limits_of(exam)
+    assert [bubble_map[name] for name in ["units_per_mm", "bubble_radius", "clearance"]] == [100, radius, clearance]
+    assert bubble_map["paper"] == dict(zip(["width", "height"], paper_of(exam)))
     assert len({entry["id"] for entry in bubble_map["bubbles"]}) == len(bubble_map["bubbles"])
 
     answers = [answer for section in exam["sections"] for run in section["questions"] for answer in run["answers"]]
