@@ -1,7 +1,7 @@
 #!/usr/bin/env python3
 """Makes jobs from random exams, and checks the written files against the rules in NOTES.md.
 
-It shares no code with the program, and sees only what a printer and a scanner would.
+It shares no code with the program, and sees only what a printer, a student and a scanner would.
 """
 import json
 import math
@@ -11,12 +11,20 @@ import shutil
 import subprocess
 from collections import defaultdict
 from decimal import Decimal
+from itertools import combinations
 from pathlib import Path
 
 from printer import print_page
+from student import read_page
 
 JOB = Path("job")
 TITLES = ["Physics", "भौतिकी & <रसायन>", "W" * 40, "Organic and Inorganic Chemistry, Part Two", "a\x01\nb"]
+BYLINES = {
+    "key": "ANSWER KEY",
+    "samples/blank": "Fill in your number",
+    "samples/full": "SAMPLE full",
+    "samples/random1": "SAMPLE random1",
+}
 rng = random.Random(1)
 
 
@@ -112,6 +120,10 @@ def check_clearances(ink, exam):
         assert all(math.dist((x, y), other) >= 2 * radius + clearance for other in centers[:at])
         assert all(distance_to(edges, x, y) >= radius + clearance for edges in others)
 
+    labels = [part for part in ink if part.shape == "label"]
+    for a, b in combinations(labels, 2):
+        assert not overlap(a.edges, b.edges), (a, b)
+
 
 def check_marks(ink, exam, bubble_map):
     """Follows README.md's steps for finding which way up a page is, with the page both ways up."""
@@ -135,7 +147,7 @@ def check_marks(ink, exam, bubble_map):
     assert (seen_at(turned(marks["orientation"])), seen_at(turned(marks["blank"]))) == ("white", "black")
 
 
-def scan(name, exam, bubble_map):
+def scan(name, byline, exam, bubble_map):
     """Returns the map's entries for the bubbles that are black, finding them by position."""
     filled = []
     paths = sorted(JOB.glob(f"{name}-p*.svg"))
@@ -149,6 +161,7 @@ def scan(name, exam, bubble_map):
         assert all(circle.edges[2] - circle.edges[0] == 2 * bubble_map["bubble_radius"] for circle in circles)
         check_colors(ink)
         check_marks(ink, exam, bubble_map)
+        read_page(ink, exam, bubble_map, page, byline)
         if name == "key":
             check_clearances(ink, exam)
 
@@ -199,13 +212,13 @@ def check_job(exam, student):
 
     answers = [answer for section in exam["sections"] for run in section["questions"] for answer in run["answers"]]
     check_questions_are_whole(bubble_map, len(answers))
-    for name in ["key", "samples/blank", "samples/full", "samples/random1"]:
-        filled = scan(name, exam, bubble_map)
+    for name, byline in BYLINES.items():
+        filled = scan(name, byline, exam, bubble_map)
         assert [entry["id"] for entry in filled] == json.loads((JOB / f"{name}.json").read_bytes())["filled"]
         if name == "key":
             assert [read_answer(f"q{at + 1}", filled) for at in range(len(answers))] == answers
 
-    filled = scan(f"sheets/{student}", exam, bubble_map)
+    filled = scan(f"sheets/{student}", f"Student {student}", exam, bubble_map)
     assert values_of("student", filled) == student * bubble_map["pages"]
     assert {entry["field"] for entry in filled} == {"student", "page"}
 
