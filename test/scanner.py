@@ -9,7 +9,7 @@ import os
 import random
 import shutil
 import subprocess
-from collections import defaultdict
+from collections import Counter, defaultdict
 from decimal import Decimal
 from itertools import combinations
 from pathlib import Path
@@ -19,6 +19,7 @@ from student import read_page
 
 JOB = Path("job")
 TITLES = ["Physics", "भौतिकी & <रसायन>", "W" * 40, "Organic and Inorganic Chemistry, Part Two", "a\x01\nb"]
+PAPERS = {"A3": "297x420", "A4": "210x297", "A5": "148x210", "Letter": "215.9x279.4", "Legal": "215.9x355.6"}
 BYLINES = {
     "key": "ANSWER KEY",
     "samples/blank": "Fill in your number",
@@ -91,7 +92,7 @@ def limits_of(exam):
 
 
 def paper_of(exam):
-    return tuple(round(float(side) * 100) for side in exam["paper"].split("x"))
+    return tuple(round(float(side) * 100) for side in PAPERS.get(exam["paper"], exam["paper"]).split("x"))
 
 
 def check_colors(ink):
@@ -178,14 +179,14 @@ def values_of(field, entries):
 
 
 def read_answer(field, entries):
-    """Writes a question's filled bubbles the way that random_run writes answers."""
+    """Reads a question's filled bubbles as a number, or as letters the way that random_run writes them."""
     groups = defaultdict(str)
     for entry in entries:
         if entry["field"] == field:
             groups[entry["group"].rstrip("0123456789")] += entry["value"]
 
     if "sign" in groups:
-        return str(Decimal(f"{groups['sign']}{groups['digit']}.{groups['decimal']}"))
+        return Decimal(f"{groups['sign']}{groups['digit']}.{groups['decimal']}")
     return groups.get("choice") or " ".join(f"{row[-1]}-{values}" for row, values in groups.items())
 
 
@@ -203,49 +204,86 @@ def check_questions_are_whole(bubble_map, count):
         patches.append((page, patch))
 
 
-def check_job(exam, student):
+def check_samples(name, filled, bubble_map, runs):
+    """The blank sample has nothing filled, the full one everything, and a random one a valid answer."""
+    fillable = [entry for entry in bubble_map["bubbles"] if entry["field"] != "page"]
+    chosen = [entry for entry in filled if entry["field"] != "page"]
+    if name != "samples/random1":
+        assert chosen == {"samples/blank": [], "samples/full": fillable}[name]
+        return
+
+    kinds = [run["type"] for run in runs for _ in run["answers"]]
+    take_several = {f"q{at + 1}" for at, kind in enumerate(kinds) if kind in ["multiple", "matching"]}
+    counts = Counter((entry["id"].rpartition("-")[0], entry["field"]) for entry in chosen)
+    assert counts.keys() == {(entry["id"].rpartition("-")[0], entry["field"]) for entry in fillable}
+    assert all(count == 1 or field in take_several for (_, field), count in counts.items())
+
+
+def check_job(exam, students):
     bubble_map = json.loads((JOB / "map.json").read_bytes())
     radius, clearance, *_ = limits_of(exam)
     assert [bubble_map[name] for name in ["units_per_mm", "bubble_radius", "clearance"]] == [100, radius, clearance]
+    assert bubble_map["title"] == exam["title"]
     assert bubble_map["paper"] == dict(zip(["width", "height"], paper_of(exam)))
     assert len({entry["id"] for entry in bubble_map["bubbles"]}) == len(bubble_map["bubbles"])
 
-    answers = [answer for section in exam["sections"] for run in section["questions"] for answer in run["answers"]]
+    runs = [run for section in exam["sections"] for run in section["questions"]]
+    answers = [Decimal(answer) if run["type"] == "numeric" else answer for run in runs for answer in run["answers"]]
     check_questions_are_whole(bubble_map, len(answers))
     for name, byline in BYLINES.items():
         filled = scan(name, byline, exam, bubble_map)
         assert [entry["id"] for entry in filled] == json.loads((JOB / f"{name}.json").read_bytes())["filled"]
         if name == "key":
             assert [read_answer(f"q{at + 1}", filled) for at in range(len(answers))] == answers
+            assert values_of("student", filled) == ""
+        else:
+            check_samples(name, filled, bubble_map, runs)
 
-    filled = scan(f"sheets/{student}", f"Student {student}", exam, bubble_map)
-    assert values_of("student", filled) == student * bubble_map["pages"]
-    assert {entry["field"] for entry in filled} == {"student", "page"}
+    for student in students:
+        filled = scan(f"sheets/{student}", f"Student {student}", exam, bubble_map)
+        assert values_of("student", filled) == student * bubble_map["pages"]
+        assert {entry["field"] for entry in filled} == {"student", "page"}
+
+    assert len(list(JOB.rglob("*.svg"))) == (len(BYLINES) + len(students)) * bubble_map["pages"]
+    return bubble_map["pages"]
+
+
+def try_job(exam):
+    """Returns how many pages the exam took, or 0 if its paper was too small."""
+    digits = exam["student_digits"]
+    students = [f"{number:0{digits}}" for number in rng.sample(range(10**digits), 2)]
+    Path("exam.json").write_text(json.dumps(exam))
+    Path("students.txt").write_text("\n".join(students))
+    arguments = "exam.json --students students.txt --samples 1 --out job".split()
+    result = subprocess.run([os.environ["PROGRAM"], *arguments], capture_output=True, text=True)
+    try:
+        if result.returncode != 0:
+            assert result.returncode == 1 and not JOB.exists()
+            assert "has no room" in result.stderr or "can't be split" in result.stderr
+            return 0
+        pages = check_job(exam, students)
+    except Exception:
+        print(json.dumps(exam), result.stderr)
+        raise
+
+    shutil.rmtree(JOB)
+    return pages
 
 
 def main():
-    made = 0
-    for _ in range(80):
-        exam = random_exam()
-        student = "".join(rng.choices("0123456789", k=exam["student_digits"]))
-        Path("exam.json").write_text(json.dumps(exam))
-        Path("students.txt").write_text(student)
-        arguments = "exam.json --students students.txt --samples 1 --out job".split()
-        result = subprocess.run([os.environ["PROGRAM"], *arguments], capture_output=True, text=True)
-        try:
-            if result.returncode == 0:
-                check_job(exam, student)
-                shutil.rmtree(JOB)
-                made += 1
-            else:
-                assert result.returncode == 1 and not JOB.exists()
-                assert "has no room" in result.stderr or "can't be split" in result.stderr
-        except AssertionError:
-            print(json.dumps(exam), result.stderr)
-            raise
-
     # Some of the papers are too small on purpose, but most have room.
+    made = sum(try_job(random_exam()) > 0 for _ in range(80))
     assert made >= 60, made
+
+    example = json.loads((Path(__file__).parent / "../example/exam.json").read_bytes())
+    for paper in PAPERS:
+        assert try_job({**example, "paper": paper}) > 0
+
+    # The page's number needs two digits, and then three.
+    assert 11 <= try_job({**example, "paper": "A5", "sections": example["sections"] * 6}) < 100
+    run = {"type": "numeric", "count": 101, "digits": 6, "answers": [str(number) for number in range(101)]}
+    sections = [{"title": "All", "questions": [run]}]
+    assert try_job({**example, "paper": "96x190", "title": "Long", "sections": sections}) == 101
 
 
 main()
