@@ -88,7 +88,6 @@ fn entries_on(layout: Layout, page: Int) -> List<Entry> {
     invariant every later in blocks[block_at..] { are_unmapped(later.bubbles, entries) }
 
     for at, bubble in shown.bubbles {
-      invariant every later in blocks[block_at + 1..] { are_unmapped(later.bubbles, entries) }
       invariant are_unmapped(shown.bubbles[at..], entries)
 
       entries.push(entry_for(page, shown, bubble))

@@ -34,9 +34,6 @@ pub fn read(text: Str, digits: Size) -> List<Text> {
   var line_of = Map<Text, Int>()
   for at, line in text.trim_prefix("\u{feff}").lines() {
     invariant are_listed(line_of.keys(), lines[..at])
-    invariant every listed, _ in line_of {
-      listed.size == digits and listed.bytes.all(byte => '0' <= byte <= '9')
-    }
 
     number = line.trim()
     if number.is_empty() { continue }

@@ -93,7 +93,6 @@ pub proof fn the_whole_page_number_is_shown(layout: Layout, sheet: Sheet, page: 
     every at, digit in number { shows(shown, filling, at, [digit]) }
   }
 
-  number_reads_back(page + 1, shown.groups.size)
   prove every at, digit in number { shown.groups[at].symbols.has(digit) } by {
     digit_has_a_bubble(shown.groups[at], digit)
   }
