@@ -24,6 +24,8 @@
 - Questions are numbered from 1, straight through the sections.
 - A list of answers has to be as long as its `count`. Letters are capitals, and a matching answer
   names its rows in order.
+- An answer's letters are written together, as in "AC". A number is digits, with an optional sign and
+  point. A comma, a space, a unit or an exponent in either stops the job.
 - A numeric answer fills its sign and every column, with zeros as needed. Zero is positive.
 - A student's number has exactly `student_digits` digits, and is never padded. An empty list of
   students is refused, but `--students` may be left out.

@@ -56,26 +56,49 @@ upside down.
 
 ## What's proved, and what's tested
 
+The proofs begin at the exam's decoded JSON and the text of the student list. They end at the text
+of map.json, and at the layout and the choice of bubbles that each SVG page is drawn from. They
+don't rule out a crash.
+
+Proved, for every answer: it's accepted just when its question's bubbles can say all of it. That
+means every letter of a choice or a match, and a number's sign and every digit in its place. Only
+zeros that don't change the value are added or dropped, and zero is keyed as positive.
+
 Proved, for every job that's accepted:
-- No bubble comes within the clearance of another bubble or a mark, or enters the margin.
-- The layout has each question once, in order, whole inside one column.
-- No mark, block or header is placed where the orientation mark lands on a turned sheet.
-- A page's map entries include one at each bubble's coordinates, and there are just as many entries
-  as bubbles.
-- An answer fills only bubbles that exist, at least one in each line, and only one where one is
-  allowed. Fitting a number to its columns never changes its value, and is refused only if it would.
-- Student numbers are distinct, and have the right count of digits. The bubbles chosen for a
-  student's sheet are those of the number's digits, and no answers.
+- No bubble comes within the clearance of another bubble or a mark, or enters the margin, by the
+  limits that the exam gives.
+- The layout has each of the exam's questions once, in order, whole inside one column, with the
+  bubbles that its kind needs and no others.
+- The bubbles chosen for the key are those of each question's own answer.
+- map.json has exactly one entry for each bubble in the layout, with its page, coordinates, field and
+  value, and no other entries. Its units, paper, page count, radius, clearance and marks are the
+  layout's.
+- On a turned sheet the corner marks land on each other, and no mark, block or header is placed
+  where the orientation mark lands.
+- Reading the student list leaves nobody out and changes no number. The numbers are distinct, and
+  have the right count of digits.
+- On every page, the bubbles chosen for a student's sheet are those of all that number's digits, and
+  no answers. On every sheet, those chosen for the page give its whole number.
 - Nothing is written until all the inputs have been accepted.
 
-Checked on every run: that the marks, the header and the two numbers have room on the paper.
+Checked on every run: that the marks, the header and the two numbers have room on the paper, and
+keep clear of each other and of where the orientation mark lands. The proofs above rely on that.
 
 Only tested:
-- Reading the exam, including its lengths and the text of each answer.
-- Writing the SVG and the JSON, and keeping text and boxes clear of the bubbles. test/scanner.py
-  reads back the files for random exams, and checks the geometry, the map and the key.
-- That each block, including the student's number, has the right lines of bubbles.
+- The drawing. test/scanner.py reads back every page of random exams, of the example on each named
+  paper, and of exams of up to 101 pages. It checks:
+  - that the circles are where the map says, and that the key, each student's sheet and the samples
+    read as they should
+  - that marks and filled bubbles are black, empty bubbles are red outlines, and the page can be
+    told from its turned self
+  - that each symbol, question number, row letter, box, decimal point, heading and byline is in its
+    place, and agrees with the map and the exam
+  - that text and boxes keep clear of the bubbles, on the key's pages
+- The paper's size, and the map's ids and names of groups.
+- That a good exam and a good student list are accepted as a whole, and that a `count` has to match
+  its answers.
 - That each question takes the first place with room for it.
 - That the folder is whole or absent after a crash, a failing disk, or two jobs at once.
 
-No sheet has been through a real printer or scanner.
+The tests work out the ink from the SVG's text, and draw no fonts. No sheet has been through a real
+printer or scanner.
