@@ -123,6 +123,18 @@ test "a missing input or option is reported" with scenarios {
   })
 }
 
+test "an option that's given twice stops the job" with scenarios {
+  (option, first, second) =
+    each(("--students", "morning.txt", "evening.txt"), ("--samples", "1", "2"), ("--out", "a", "b"))
+  with_tool(() => {
+    write_file("morning.txt", "07\n")
+    write_file("evening.txt", "93\n")
+    expect run_command("quiz.json {option} {first} {option} {second} --out o")
+      == stopped(2, "{option} was given twice (see --help)")
+    expect read_file("o/map.json") is none
+  })
+}
+
 test "an earlier job's folder is left alone" with scenarios {
   with_tool(() => {
     expect run_command("quiz.json --out o").exit_code == 0
