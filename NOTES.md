@@ -29,6 +29,7 @@
 - A numeric answer fills its sign and every column, with zeros as needed. Zero is positive.
 - A student's number has exactly `student_digits` digits, and is never padded. An empty list of
   students is refused, but `--students` may be left out.
+- An option that's given twice stops the job, so several lists of students have to be joined first.
 - The key has no student number. A random sample's number is random, and may be a real student's.
 - The same inputs always give the same files, random samples included.
 - Columns are equally wide, enough for the widest question. A heading stays with its first question.

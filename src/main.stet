@@ -120,7 +120,7 @@ fn run(options: Options) {
 }
 
 fn main() -> u8 {
-  options = cli.read<Options>("bubblesheet") catch e { return cli.report(e) }
+  options = cli.read<Options>("bubblesheet", reject_repeats: true) catch e { return cli.report(e) }
   run(options) catch failure {
     return io.report(failure.exit.code, "bubblesheet: {system.unquoted_line(failure.message)}")
   }
