@@ -31,6 +31,8 @@
   students is refused, but `--students` may be left out.
 - An option that's given twice stops the job, so several lists of students have to be joined first.
 - The key has no student number. A random sample's number is random, and may be a real student's.
+- Ctrl-C removes a job's unfinished files. After `kill -9` or a power cut they stay in a hidden
+  `.partial-tree-of-NAME` beside the output folder, key included, until that job is run again.
 - The same inputs always give the same files, random samples included.
 - Columns are equally wide, enough for the widest question. A heading stays with its first question.
 - Empty bubbles are printed in red, for scanners that drop that color out.

@@ -4,6 +4,7 @@
 import cli
 import file_trees { TreeWriter }
 import io
+import sockets
 import system
 import ./bubble_map
 import ./exam { Exam }
@@ -12,6 +13,9 @@ import ./roster
 import ./samples
 import ./sheet { Sheet }
 import ./svg
+
+// How long a job has to remove its files after Ctrl-C. There may be thousands, on a slow disk.
+const cleanup_time = 60s
 
 // Makes machine-readable answer sheets from the description of an exam.
 data Options {
@@ -115,7 +119,12 @@ fn run(options: Options) {
   claim never uses files except [io.read_text, save]
 
   job = plan(options)
-  save(options.out, job)
+
+  // A signal cancels the save, which then removes its unfinished files. The key is among them.
+  (_, received) =
+    sockets.until_signal([:int, :term, :hup], cleanup_time, () => save(options.out, job))
+  if received is some(signal) { Signals.exit_with_signal(signal) }
+
   Console.print(job.summary())
 }
 
