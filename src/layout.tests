@@ -1,4 +1,4 @@
-import ./fixtures { example, four_options, uniform_exam }
+import ./fixtures { example, example_with, four_options, uniform_exam }
 
 fn lay_out(text: Str) -> Layout { Layout(exam.read(text)) }
 
@@ -25,4 +25,10 @@ test "a question that no column can hold stops the job" {
   expect lay_out(tall) fails Refusal {
     reason: "All, question 1: it's too tall for a column of this paper, and can't be split",
   }
+}
+
+test "a section's title can be read, even if it has no spaces" {
+  layout = lay_out(example_with("Physics", "Physics/Chemistry/Mathematics"))
+  expect layout.questions[0].headings.map(line => line.text)
+    == ["Physics/Chemistry/", "Mathematics", "Fill one"]
 }
