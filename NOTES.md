@@ -36,6 +36,7 @@
 - The same inputs always give the same files, random samples included.
 - Columns are equally wide, enough for the widest question. A heading stays with its first question.
 - Empty bubbles are printed in red, for scanners that drop that color out.
+- A word in a title that's too wide is set smaller, down to half size, and beyond that is split.
 - Titles use the printing computer's fonts, so a Hindi title needs a Devanagari font there.
 - A choice has 2 to 26 options, and a matching question up to 15 rows and 2 to 11 options. A number
   has up to 100 digits on each side of its point, and a student's number up to 100.

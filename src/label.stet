@@ -1,5 +1,6 @@
 // Printed text. Each line has a frame, so the layout can keep it away from the bubbles.
 import unicode
+import extra/ucd/breaks
 import unicode/wrapping
 import ./geometry { Point, Rect }
 
@@ -35,9 +36,23 @@ pub fn Label.font_size(self) -> Int {
   @frame.width * 100 / text_percent(@text)
 }
 
+// A line that would need less than half size to fit is too hard to read, so this splits it, even
+// at a no-break space or inside a word.
+fn split_if_too_wide(line: Str, frame: Rect) -> List<Text> {
+  widest = 2 * frame.width
+  if natural_width(line, frame.height) <= widest { return [line] }
+
+  spaced = line.replace("\u{a0}", " ")
+  breaks
+    .wrap_with_measure(spaced, F64(widest), piece => F64(natural_width(piece, frame.height)))
+    .map(row => row.to_text())
+}
+
 // Wraps bold text into lines, of which the first has this frame.
 pub fn heading(text: Str, first: Rect) -> List<Label> {
-  lines = wrapping.at_spaces(text, F64(first.width), word => F64(natural_width(word, first.height)))
+  lines = wrapping
+    .at_spaces(text, F64(first.width), word => F64(natural_width(word, first.height)))
+    .flat_map(line => split_if_too_wide(line, first))
   List.filled_by(lines.size, at => Label {
     frame: Rect { ..first, top: first.top + at * first.height },
     text: lines[at],

@@ -14,6 +14,17 @@ test "a word that's a little too wide is set smaller, and stays whole" {
   expect lines.map(line => "{line.text} {line.font_size()}") == ["Mathematics 193"]
 }
 
+test "a no-break space only gives way when it has to, and a blank line is kept" {
+  lines = heading("12\u{a0}34\u{a0}56\n\n12345\u{a0}67890", Rect {
+    left: 0,
+    top: 0,
+    width: 1000,
+    height: 400,
+  })
+
+  expect lines.map(line => line.text) == ["12\u{a0}34\u{a0}56", "", "12345", "67890"]
+}
+
 const pieces: List<Text> = ["Physics", "WWWW", "i", "भौतिकी", "物理", "/", "-", " ", "\u{a0}", "\n"]
 
 type Piece = Int where 0 <= it < 10
@@ -21,7 +32,9 @@ type Piece = Int where 0 <= it < 10
 // The narrowest column has a number and two bubbles, which is about twice a heading's height.
 type Width = Int where 800 <= it <= 4000
 
-fn letters_of(text: Str) -> Text { text.replace(" ", "").replace("\n", "") }
+fn letters_of(text: Str) -> Text {
+  text.replace(" ", "").replace("\u{a0}", "").replace("\n", "")
+}
 
 test "a heading has all its letters, at half size or more" (chosen: List<Piece>, width: Width) {
   text = chosen.map(at => pieces[at]).join("")
