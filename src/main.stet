@@ -100,6 +100,10 @@ fn save(out: cli.File, job: Job) {
 }
 
 fn plan(options: Options) -> Job {
+  // The job has just the exam and the students that were accepted, so no refusal is passed over.
+  claim if succeeds { exam.read returned result.exam }
+  claim if succeeds and options.students is not none { roster.read returned result.students }
+
   text = read_input(options.exam)
   described = exam.read(text) catch e { fail refused(options.exam, e.reason) }
   layout = Layout(described) catch e { fail refused(options.exam, e.reason) }
@@ -114,8 +118,8 @@ fn plan(options: Options) -> Job {
 }
 
 fn run(options: Options) {
-  // A job that's refused writes nothing.
-  claim before save(_, _) { plan returned _ }
+  // A job that's refused writes nothing, and one that's accepted is saved as it is.
+  claim before save(_, saved) { plan returned saved }
   claim never uses files except [io.read_text, save]
 
   job = plan(options)
