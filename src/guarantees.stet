@@ -73,6 +73,27 @@ pub proof fn no_bubble_enters_the_margin(layout: Layout, page: Int) {
   }
 }
 
+// A student finds a later question below this one, to its right, or on a later page.
+pub proof fn questions_are_in_reading_order(layout: Layout, first: Size, second: Size) {
+  require first < second < layout.questions.size
+
+  spec earlier = layout.questions[first]
+  spec later = layout.questions[second]
+
+  claim earlier.slot.page <= later.slot.page
+  claim if earlier.slot.page == later.slot.page {
+    every a in earlier.block.bubbles {
+      every b in later.block.bubbles {
+        if earlier.slot.column == later.slot.column {
+          a.center.y < b.center.y
+        } else {
+          a.center.x < b.center.x
+        }
+      }
+    }
+  }
+}
+
 // If the sheet is upside down, a scanner that looks for the orientation mark sees only paper.
 pub proof fn upside_down_is_distinguishable(layout: Layout, page: Int, probe: Point) {
   spec marks = layout.template.marks

@@ -1,9 +1,9 @@
 // Lays an exam's questions out on pages. The sheets and the map are both made from the result.
 import ./block { Block }
 import ./exam { Exam, Question }
-import ./geometry { Point, Rect, Scanner, all_apart, are_apart, encloses }
+import ./geometry { Point, Rect, Scanner, are_apart, encloses }
 import ./label { Label }
-import ./packing { Slot, Space, precedes }
+import ./packing { Slot, Space, precedes, run_left_to_right }
 import ./question { Shape, are_digits }
 import ./refusal { Refusal }
 import ./template { Template }
@@ -20,7 +20,7 @@ pub type Layout {
   pub readonly questions: List<Placed>,
 }
   claim every column in @columns { encloses(@template.printable, column) }
-  claim all_apart(@columns, @template.scanner.clearance)
+  claim run_left_to_right(@columns, @template.scanner.clearance)
   claim every placed in @questions { is_well_placed(placed, @columns, @template) }
   claim every j in 0..@questions.size {
     every i in 0..j {

@@ -1,5 +1,5 @@
 // Fits items into columns in reading order: down each column, across the page, then overleaf.
-import ./geometry { Rect, all_apart, are_apart, encloses }
+import ./geometry { Rect, are_apart, encloses }
 
 // The room on each page. Items keep `gap` away from the obstacles, and from each other.
 pub data Space { columns: List<Rect>, obstacles: List<Rect>, gap: Int }
@@ -10,12 +10,18 @@ pub data Slot { page: Int, column: Int, frame: Rect }
 // This item has no room even on a page of its own.
 pub data TooTall { item: Size }
 
+pub spec fn run_left_to_right(columns: [Rect], gap: Int) -> Bool {
+  every j in 0..columns.size {
+    every i in 0..j { columns[i].left + columns[i].width + gap <= columns[j].left }
+  }
+}
+
 // Divides an area into as many equal columns as have at least this width. There may be none.
 pub fn divide(area: Rect, min_width: Int, gap: Int) -> List<Rect> {
   require min_width > 0, gap >= 0
 
   claim every column in result { encloses(area, column) and column.width >= min_width }
-  claim all_apart(result, gap)
+  claim run_left_to_right(result, gap)
   claim result.is_empty() == (area.width < min_width)
 
   if area.width < min_width { return [] }
