@@ -116,6 +116,10 @@ pub proof fn corner_marks_align_either_way_up(layout: Layout, probe: Point) {
   spec x = layout.template.paper.width - probe.x
   spec y = layout.template.paper.height - probe.y
 
+  claim every corner in [marks.top_left, marks.top_right, marks.bottom_left, marks.bottom_right] {
+    marks.printed().has(corner)
+  }
+
   claim covers(marks.top_left, probe.x, probe.y) == covers(marks.bottom_right, x, y)
   claim covers(marks.top_right, probe.x, probe.y) == covers(marks.bottom_left, x, y)
 }
