@@ -9,6 +9,15 @@
   JEE's matrix match. None is refused, since a scanner can't tell that from a skipped row.
 - **May a question have several right answers,** such as a range of numbers? Not for now. One key
   sheet can't express them, so they stop the job.
+- **May a random sample carry a real student's number?** For now it may. With students 001 to 600,
+  the second sample scans as student 171. It could skip listed numbers, but then the samples would
+  change with the list.
+- **How much blank space does the scanner need around a mark?** A bubble may come as near as its
+  clearance, or its radius if that's more. Any wider space would need a limit of its own in the exam.
+- **Should an empty output folder be filled in place?** It's replaced, so that the job appears whole.
+  It keeps its permissions, less the umask, but loses its group and any access list. So to limit who
+  can read the key, set those on the folder above. Filling it in place would keep them and allow
+  `--out .`, but a crash could leave part of a job.
 
 ## Rules that must always hold
 1. Every bubble on a sheet has exactly one entry in the map, at the same whole-number coordinates.
@@ -30,11 +39,14 @@
 - A student's number has exactly `student_digits` digits, and is never padded. An empty list of
   students is refused, but `--students` may be left out.
 - An option that's given twice stops the job, so several lists of students have to be joined first.
-- The key has no student number. A random sample's number is random, and may be a real student's.
+- The key has no student number.
 - Ctrl-C removes a job's unfinished files. After `kill -9` or a power cut they stay in a hidden
   `.partial-tree-of-NAME` beside the output folder, key included, until that job is run again.
 - The same inputs always give the same files, random samples included.
 - Columns are equally wide, enough for the widest question. A heading stays with its first question.
+- A question needs room for its headings, and for a blank line below if it has several lines of
+  bubbles. It's refused as too tall if no column has that much.
+- The instructions and the byline stay on one line, and are set as small as that takes.
 - Empty bubbles are printed in red, for scanners that drop that color out.
 - A word in a title that's too wide is set smaller, down to half size, and beyond that is split.
 - Titles use the printing computer's fonts, so a Hindi title needs a Devanagari font there.

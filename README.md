@@ -6,7 +6,8 @@ student, a map of every bubble, a completed key, and filled samples for testing 
     stet build
     tmp/main example/exam.json --students example/students.txt --out tmp/week14
 
-The output folder must be new or empty, and the folder above it must exist. It gets:
+The output folder must be new or empty, and the folder above it must exist. An empty one is replaced,
+so it has to be your own, and can't be `.` or a link. It gets:
 
 | File | What it is |
 |-|-|
@@ -16,7 +17,8 @@ The output folder must be new or empty, and the folder above it must exist. It g
 | `samples/` | A blank sheet, a full one and three random ones (`--samples N`), each with the ids that a scanner should read. |
 
 Print at 100%. The exit code is 1 for a mistake in the exam or the list of students, 2 for a wrong
-option or an unreadable file, and 3 if the folder can't be made.
+option or an unreadable file, and 3 if the folder can't be made. If only the closing summary can't be
+printed, the folder is whole, and the code is 101, or 141 for a closed pipe.
 
 ## Describing an exam
 
@@ -60,21 +62,22 @@ The proofs begin at the exam's decoded JSON and the text of the student list. Th
 of map.json, and at the layout and the choice of bubbles that each SVG page is drawn from. They
 don't rule out a crash.
 
-Proved, for every answer: it's accepted just when its question's bubbles can say all of it. That
-means every letter of a choice or a match, and a number's sign and every digit in its place. Only
-zeros that don't change the value are added or dropped, and zero is keyed as positive.
+Proved, for every answer: it's accepted just when it's written in the form shown above, and its
+question's bubbles can say all of it. That means every letter of a choice or a match, and a number's
+sign and every digit in its place. Only zeros that don't change the value are added or dropped, and
+zero is keyed as positive.
 
 Proved, for every job that's accepted:
 - No bubble comes within the clearance of another bubble or a mark, or enters the margin, by the
   limits that the exam gives.
-- The layout has each of the exam's questions once, in order, whole inside one column, with the
-  bubbles that its kind needs and no others.
+- The layout has each of the exam's questions once, whole inside one column, with the bubbles that
+  its kind needs and no others. They run down each column, then to the right, then overleaf.
 - The bubbles chosen for the key are those of each question's own answer.
 - map.json has exactly one entry for each bubble in the layout, with its page, coordinates, field and
   value, and no other entries. Its units, paper, page count, radius, clearance and marks are the
   layout's.
-- On a turned sheet the corner marks land on each other, and no mark, block or header is placed
-  where the orientation mark lands.
+- On a turned sheet the four corner marks land on each other, and no mark, block or header is given
+  room where the orientation mark lands.
 - Reading the student list leaves nobody out and changes no number. The numbers are distinct, and
   have the right count of digits.
 - On every page, the bubbles chosen for a student's sheet are those of all that number's digits, and
@@ -93,12 +96,17 @@ Only tested:
     told from its turned self
   - that each symbol, question number, row letter, box, decimal point, heading and byline is in its
     place, and agrees with the map and the exam
-  - that text and boxes keep clear of the bubbles, on the key's pages
+  - that text and boxes keep clear of the marks and of where the orientation mark lands, and on the
+    key's pages, of the bubbles
+- That each student and each page gets a file, and that key.json and the samples' lists of ids are
+  right.
+- That a title keeps all its letters, at half size or more.
 - The paper's size, and the map's ids and names of groups.
 - That a good exam and a good student list are accepted as a whole, and that a `count` has to match
   its answers.
 - That each question takes the first place with room for it.
-- That the folder is whole or absent after a crash, a failing disk, or two jobs at once.
+- That the folder is whole or absent after a crash, a failing disk, or two jobs at once, and that
+  Ctrl-C leaves nothing behind.
 
 The tests work out the ink from the SVG's text, and draw no fonts. No sheet has been through a real
 printer or scanner.

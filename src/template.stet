@@ -77,8 +77,8 @@ fn frames(marks: Marks, header: Header, student: Block, page_number: Block) -> [
 // What the questions have to keep away from.
 pub fn Template.obstacles(self) -> [Rect; 9] { frames(@marks, @header, @student, @page_number) }
 
-// The distance from a corner mark's outer edge to its neighbors. They leave at least a mark's width
-// blank, so that a scanner can't take them for part of it.
+// The distance from a corner mark's outer edge to the header, the page's number or the next mark.
+// That leaves at least a mark's width blank. Questions may come nearer, as they only keep the gap.
 fn mark_step(scanner: Scanner) -> Int { scanner.mark_size + max(scanner.mark_size, scanner.gap()) }
 
 fn place_marks(area: Rect, scanner: Scanner) -> Marks {
