@@ -1,6 +1,5 @@
 // Printed text. Each line has a frame, so the layout can keep it away from the bubbles.
 import unicode
-import extra/ucd/breaks
 import unicode/wrapping
 import ./geometry { Point, Rect }
 
@@ -36,16 +35,41 @@ pub fn Label.font_size(self) -> Int {
   @frame.width * 100 / text_percent(@text)
 }
 
-// A line that would need less than half size to fit is too hard to read, so this splits it, even
-// at a no-break space or inside a word.
-fn split_if_too_wide(line: Str, frame: Rect) -> List<Text> {
-  widest = 2 * frame.width
-  if natural_width(line, frame.height) <= widest { return [line] }
+// Cuts a word after each slash, hyphen and no-break space. A part that's still too wide is cut into
+// its letters.
+fn pieces_of(word: Str, line_height: Int, widest: Int) -> List<Text> {
+  spaced = word.replace("/", "/ ").replace("-", "- ").replace("\u{a0}", "\u{a0} ")
+  var found = List<Text>()
+  for part in spaced.split(' ') {
+    if natural_width(part, line_height) <= widest {
+      found.push(part)
+    } else {
+      for letter in unicode.graphemes(part) { found.push(letter) }
+    }
+  }
 
-  spaced = line.replace("\u{a0}", " ")
-  breaks
-    .wrap_with_measure(spaced, F64(widest), piece => F64(natural_width(piece, frame.height)))
-    .map(row => row.to_text())
+  found
+}
+
+// A word that would need less than half size to fit is too hard to read, so it takes several lines.
+fn split_if_too_wide(text: Str, frame: Rect) -> List<Text> {
+  widest = 2 * frame.width
+  if natural_width(text, frame.height) <= widest { return [text] }
+
+  var lines = List<Text>(), line = "", width = 0
+  for piece in pieces_of(text, frame.height, widest) {
+    piece_width = natural_width(piece, frame.height)
+    if width > 0 and width + piece_width > widest {
+      lines.push(unicode.trim(line))
+      line.clear()
+      width = 0
+    }
+
+    line.add(piece)
+    width += piece_width
+  }
+
+  lines + [line]
 }
 
 // Wraps bold text into lines, of which the first has this frame.
