@@ -1,23 +1,7 @@
 # Notes
 
 ## Open questions
-- **What is a bubble's clearance?** It's taken as the least blank distance from its edge to
-  anything else that's printed. Two bubbles may share the blank strip between them.
-- **What if an exam needs more than a page?** It runs on to more pages. Each repeats the alignment
-  marks and the student number, and has its own number in bubbles.
-- **May a row of a matching question have several matches, or none?** Several are allowed, as in
-  JEE's matrix match. None is refused, since a scanner can't tell that from a skipped row.
-- **May a question have several right answers,** such as a range of numbers? Not for now. One key
-  sheet can't express them, so they stop the job.
-- **May a random sample carry a real student's number?** For now it may. With students 001 to 600,
-  the second sample scans as student 171. It could skip listed numbers, but then the samples would
-  change with the list.
-- **How much blank space does the scanner need around a mark?** A bubble may come as near as its
-  clearance, or its radius if that's more. Any wider space would need a limit of its own in the exam.
-- **Should an empty output folder be filled in place?** It's replaced, so that the job appears whole.
-  It keeps its permissions, less the umask, but loses its group and any access list. So to limit who
-  can read the key, set those on the folder above. Filling it in place would keep them and allow
-  `--out .`, but a crash could leave part of a job.
+None.
 
 ## Rules that must always hold
 1. Every bubble on a sheet has exactly one entry in the map, at the same whole-number coordinates.
@@ -28,9 +12,14 @@
 5. An upside-down sheet is always distinguishable, whichever bubbles are filled.
 6. Each student's sheet carries that student's number on every page, and no two share a number.
 7. A job that stops writes nothing, so one exam's sheets never lie beside another's map.
+8. No random sample scans as a student on the list.
+9. A sample's list of ids is exactly what its pages show.
+10. The same inputs always give the same files, random samples included.
 
 ## Other rules
 - Questions are numbered from 1, straight through the sections.
+- A question has one right answer, so a range stops the job.
+- A row of a matching question has one match or several, never none.
 - A list of answers has to be as long as its `count`. Letters are capitals, and a matching answer
   names its rows in order.
 - An answer's letters are written together, as in "AC". A number is digits, with an optional sign and
@@ -40,9 +29,22 @@
   students is refused, but `--students` may be left out.
 - An option that's given twice stops the job, so several lists of students have to be joined first.
 - The key has no student number.
+- A random sample draws its student number without looking at the list. If that number is listed, it
+  takes the next higher one that isn't, with as many digits. After all nines comes all zeros. Two
+  samples may end up with the same number.
+- If every possible number is listed, the random samples have no student number, and the job succeeds.
+- A random sample's number is the same on every page, in its bubbles, in the boxes above them and in
+  its list of ids. Nothing else in a sample depends on the list.
+- An empty output folder is replaced, so that a job appears whole. It keeps its permissions, less the
+  umask, but loses its group and any access list. So to limit who can read the key, set those on the
+  folder above.
 - Ctrl-C removes a job's unfinished files. After `kill -9` or a power cut they stay in a hidden
   `.partial-tree-of-NAME` beside the output folder, key included, until that job is run again.
-- The same inputs always give the same files, random samples included.
+- Clearance is the least blank distance from a bubble's edge to anything else that's printed. Two
+  bubbles may share it.
+- A bubble keeps its clearance from a mark, or its radius if that's more, and needs no wider space.
+- A long exam runs on to more pages. Each repeats the alignment marks and the student number, and has
+  its own number in bubbles.
 - Columns are equally wide, enough for the widest question. A heading stays with its first question.
 - A question needs room for its headings, and for a blank line below if it has several lines of
   bubbles. It's refused as too tall if no column has that much.
