@@ -80,8 +80,10 @@ fn add_job(edit tree: TreeWriter, job: Job) {
 
   add_pages_and_reading(edit tree, job.layout, samples.blank())
   add_pages_and_reading(edit tree, job.layout, samples.full(job.exam))
+
+  listed = Set.of(job.students.map(number => copy number.bytes))
   for number in 1..=job.random_samples {
-    add_pages_and_reading(edit tree, job.layout, samples.guessed(job.exam, number))
+    add_pages_and_reading(edit tree, job.layout, samples.guessed(job.exam, number, listed))
   }
 }
 

@@ -95,6 +95,117 @@ test "each sample comes with the reading that its drawing shows" with scenarios 
   })
 }
 
+// An exam of single-choice questions, with this many digits in a student's number.
+fn quiz_with_digits(paper: Str, count: Size, digits: Int) -> Text {
+  answers = List.filled_by(count, at => ["B", "D", "A", "C"][at % 4]).map(key => json.quote(key))
+  """
+    \{"title": "Quiz", "paper": "{paper}", "student_digits": {digits},
+     "scanner": \{"bubble_mm": 3.6, "clearance_mm": 1.2, "margin_mm": 10, "mark_mm": 5},
+     "sections": [\{"title": "Physics", "questions": [
+       \{"count": {count}, {four_options}, "answers": [{answers.join(", ")}]}]}]}
+    """
+}
+
+fn numbers_between(first: Int, last: Int, digits: Int) -> Text {
+  List.filled_by(last - first + 1, at => "{(first + at).zero_pad(digits)}\n").join("")
+}
+
+// Runs a job with no list and then with this one. Its random samples have to carry these numbers on
+// every page, and be otherwise the same.
+fn check_samples(quiz: Str, students: Str, pages: Int, summary: Str, numbers: [Str]) {
+  write_file("quiz.json", quiz)
+  write_file("class.txt", students)
+  expect run_command("quiz.json --out plain").exit_code == 0
+  expect run_command("quiz.json --students class.txt --out o") == CommandResult { stdout: summary }
+
+  for at, number in numbers {
+    name = "samples/random{at + 1}"
+    var on_all_pages = List<Text>()
+    for page in 1..=pages {
+      filled = filled_in("o/{name}-p{page}.svg")
+      student = List.filled_by(number.size, i => "p{page}-student-digit{i + 1}-{Char(number[i])}")
+      others = filled_in("plain/{name}-p{page}.svg").filter(id => not id.contains("-student-"))
+      expect filled == student + others
+      on_all_pages.extend(filled)
+    }
+
+    reading = json.parse(read_file("o/{name}.json") else panic("there's a reading"))
+    expect reading.at("filled").decode<List<Text>>() == on_all_pages
+  }
+}
+
+test "with no list, the random samples keep the numbers that they drew" with scenarios {
+  with_tool(() => {
+    write_file("quiz.json", quiz_with_digits("A4", 2, digits: 3))
+    expect run_command("quiz.json --out o")
+      == CommandResult { stdout: "2 questions on 1 page, for 0 students\n" }
+    for at, number in ["755", "171", "662"] {
+      digits = filled_in("o/samples/random{at + 1}-p1.svg").filter(id => id.contains("-student-"))
+      expect digits.map(id => id.last_bytes(1)).join("") == number
+    }
+  })
+}
+
+test "a random sample passes over a whole class" with scenarios {
+  with_tool(
+    () => check_samples(
+      quiz_with_digits("A4", 2, digits: 3),
+      students: numbers_between(1, 600, digits: 3),
+      pages: 1,
+      summary: "2 questions on 1 page, for 600 students\n",
+      numbers: ["755", "601", "662"],
+    )
+  )
+}
+
+test "a random sample takes the first gap in an unsorted list, on every page" with scenarios {
+  with_tool(
+    () => check_samples(
+      quiz_with_digits("A5", 120, digits: 3),
+      students: "174\n172\n171\n",
+      pages: 2,
+      summary: "120 questions on 2 pages, for 3 students\n",
+      numbers: ["755", "173", "662"],
+    )
+  )
+}
+
+test "a random sample's number goes round from all nines to all zeros" with scenarios {
+  with_tool(
+    () => check_samples(
+      quiz_with_digits("A4", 2, digits: 2),
+      students: "00\n" + numbers_between(75, 99, digits: 2),
+      pages: 1,
+      summary: "2 questions on 1 page, for 26 students\n",
+      numbers: ["01", "17", "66"],
+    )
+  )
+}
+
+test "random samples share the only number that's left" with scenarios {
+  with_tool(
+    () => check_samples(
+      quiz_with_digits("A4", 2, digits: 1),
+      students: numbers_between(0, 3, digits: 1) + numbers_between(5, 9, digits: 1),
+      pages: 1,
+      summary: "2 questions on 1 page, for 9 students\n",
+      numbers: ["4", "4", "4"],
+    )
+  )
+}
+
+test "if every number is listed, a random sample has answers but no number" with scenarios {
+  with_tool(
+    () => check_samples(
+      quiz_with_digits("A4", 2, digits: 1),
+      students: numbers_between(0, 9, digits: 1),
+      pages: 1,
+      summary: "2 questions on 1 page, for 10 students\n",
+      numbers: ["", "", ""],
+    )
+  )
+}
+
 test "a title can't add markup to a sheet" with scenarios {
   with_tool(() => {
     write_file("exam.json", example_with("Physics", "<i>&"))

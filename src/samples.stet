@@ -1,14 +1,16 @@
 // Filled sheets for testing a scanner.
 import random { Rng }
+import ./answer { one_each }
 import ./exam { Exam }
-import ./question { Group, digit_groups }
+import ./question { Filling, Group, digit_groups }
 import ./sheet { Sheet }
+import ./unlisted
 
-fn sample(name: Str, exam: Exam, choose: fn(Group) -> List<u8>) -> Sheet {
+fn sample(name: Str, exam: Exam, student: Filling?, choose: fn(Group) -> List<u8>) -> Sheet {
   Sheet {
     name: "samples/{name}",
     byline: "SAMPLE {name}",
-    student: digit_groups("digit", exam.student_digits).map(group => choose(group)),
+    student,
     answers: exam.questions.map(asked => asked.shape.groups().map(group => choose(group))),
   }
 }
@@ -19,15 +21,23 @@ pub fn blank() -> Sheet {
 }
 
 // Every bubble is filled, so a scanner that misses any one of them is found out.
-pub fn full(exam: Exam) -> Sheet { sample("full", exam, group => group.symbols) }
+pub fn full(exam: Exam) -> Sheet {
+  student = digit_groups("digit", exam.student_digits).map(group => group.symbols)
+  sample("full", exam, student, group => group.symbols)
+}
+
+fn pick(edit rng: Rng, group: Group) -> u8 { group.symbols[rng.below(group.symbols.size)] }
 
 fn guess(edit rng: Rng, group: Group) -> List<u8> {
-  chosen = group.symbols[rng.below(group.symbols.size)]
+  chosen = pick(edit rng, group)
   group.symbols.filter(symbol => symbol == chosen or (group.takes_several and rng.below(3) == 0))
 }
 
-// The sheet of a student who guesses everything. The same number always gives the same sheet.
-pub fn guessed(exam: Exam, number: Size) -> Sheet {
+// The sheet of a student who guesses everything, and isn't among those listed. The same `number`
+// always gives the same answers, since passing over a listed student draws nothing more from `rng`.
+pub fn guessed(exam: Exam, number: Size, listed: Set<List<u8>>) -> Sheet {
   var rng = random.new(u64(number))
-  sample("random{number}", exam, group => guess(edit rng, group))
+  drawn = digit_groups("digit", exam.student_digits).map(group => pick(edit rng, group))
+  student = unlisted.first_from(drawn, listed).map(digits => one_each(digits))
+  sample("random{number}", exam, student, group => guess(edit rng, group))
 }

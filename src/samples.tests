@@ -14,6 +14,15 @@ test "a guess is an answer that a student could give" (seed: u64, takes_several:
 
 test "random samples repeat from run to run, and differ from each other" {
   described = exam.read(example)
-  expect guessed(described, 1) == guessed(described, 1)
-  expect guessed(described, 1).answers != guessed(described, 2).answers
+  expect guessed(described, 1, Set()) == guessed(described, 1, Set())
+  expect guessed(described, 1, Set()).answers != guessed(described, 2, Set()).answers
+}
+
+test "listing a sample's number changes that number, and nothing else" (number: Size) {
+  described = exam.read(example)
+  before = guessed(described, number, Set())
+  drawn = (before.student else panic("nobody is listed")).flat_map(symbols => symbols)
+  after = guessed(described, number, Set.of([drawn]))
+  expect after.student is some(student) and student != before.student
+  expect Sheet { ..after, student: before.student } == before
 }
