@@ -32,3 +32,9 @@ exam 10000x10000 100 '
    "answers": ["-'"$nines.$nines"'"]}' > wide.json
 "$PROGRAM" wide.json --out wide
 test "$(grep -c '"p1-q' wide/key.json)" -eq $((1 + 15 + 201))
+
+# Each random sample has to count past most of the list, to the one number that's left.
+exam A5 4 '{"type": "single", "count": 1, "options": 2, "answers": ["A"]}' > short.json
+seq -w 1 9999 > students.txt
+"$PROGRAM" short.json --students students.txt --samples 200 --out crowded
+test "$(cat crowded/samples/random*.json | grep -c 'student-digit.-0')" -eq $((200 * 4))

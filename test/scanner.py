@@ -238,6 +238,9 @@ def check_job(exam, students):
             assert values_of("student", filled) == ""
         else:
             check_samples(name, filled, bubble_map, runs)
+        if name == "samples/random1":
+            number = values_of("student", filled)[: exam["student_digits"]]
+            assert number not in students and values_of("student", filled) == number * bubble_map["pages"]
 
     for student in students:
         filled = scan(f"sheets/{student}", f"Student {student}", exam, bubble_map)
@@ -270,6 +273,54 @@ def try_job(exam):
     return pages
 
 
+def make_files(exam, students):
+    """Makes the job afresh, and returns each file's bytes and what a scanner reads from each random sample."""
+    shutil.rmtree(JOB, ignore_errors=True)
+    Path("exam.json").write_text(json.dumps(exam))
+    Path("students.txt").write_text("\n".join(students))
+    arguments = "exam.json --out job" + (" --students students.txt" if students else "")
+    subprocess.run([os.environ["PROGRAM"], *arguments.split()], capture_output=True, check=True)
+    files = {str(path.relative_to(JOB)): path.read_bytes() for path in JOB.rglob("*") if path.is_file()}
+
+    bubble_map = json.loads(files["map.json"])
+    readings = {}
+    for name in ["random1", "random2", "random3"]:
+        filled = scan(f"samples/{name}", f"SAMPLE {name}", exam, bubble_map)
+        assert [entry["id"] for entry in filled] == json.loads(files[f"samples/{name}.json"])["filled"]
+        on_pages = [[entry for entry in filled if entry["page"] == at + 1] for at in range(bubble_map["pages"])]
+        (number,) = {values_of("student", entries) for entries in on_pages}
+        readings[name] = (number, [entry for entry in filled if entry["field"] != "student"])
+
+    return files, readings
+
+
+def try_listing_samples(exam):
+    """Lists runs of students from a sample's own number on. Only such a sample's number may change."""
+    digits = exam["student_digits"]
+
+    def counting_from(number, count):
+        return [f"{(int(number) + at) % 10**digits:0{digits}}" for at in range(min(count, 10**digits))]
+
+    plain_files, plain_readings = make_files(exam, [])
+    for count in [1, 9, 99, 100]:
+        students = counting_from(plain_readings["random2"][0], count)
+        rng.shuffle(students)
+        files, readings = make_files(exam, students)
+        assert make_files(exam, students) == (files, readings)
+
+        moved = []
+        for name, (drawn, answers) in plain_readings.items():
+            free = [number for number in counting_from(drawn, count + 1) if number not in students]
+            assert readings[name] == (free[0] if free else "", answers), (name, students)
+            if drawn in students:
+                moved.append(f"samples/{name}")
+
+        assert {path for path in files if not path.startswith("sheets/")} == plain_files.keys()
+        assert all(files[path] == plain_files[path] for path in plain_files if not path.startswith(tuple(moved)))
+
+    shutil.rmtree(JOB)
+
+
 def main():
     # Some of the papers are too small on purpose, but most have room.
     made = sum(try_job(random_exam()) > 0 for _ in range(80))
@@ -284,6 +335,10 @@ def main():
     run = {"type": "numeric", "count": 101, "digits": 6, "answers": [str(number) for number in range(101)]}
     sections = [{"title": "All", "questions": [run]}]
     assert try_job({**example, "paper": "96x190", "title": "Long", "sections": sections}) == 101
+
+    # With two digits, the longest run lists every number. Twenty are too many for a 64-bit integer.
+    for paper, digits in [("A5", 2), ("A4", 20)]:
+        try_listing_samples({**example, "paper": paper, "student_digits": digits})
 
 
 main()
