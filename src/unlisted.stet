@@ -1,8 +1,48 @@
 // Finds a student number that nobody on the list has. A number can have 100 digits, so this counts
 // on the digits themselves.
 
+pub spec fn is_number(number: [u8], digits: Int) -> Bool {
+  number.size == digits and every digit in number { digit is '0'..='9' }
+}
+
+// How many numbers there are with this many digits.
+spec fn number_count(digits: Int) -> Int {
+  claim result >= 1
+
+  if digits <= 0 { 1 } else { 10 * number_count(digits - 1) }
+}
+
+// How far it is to count up from `start` to `number`, going round from all nines to all zeros.
+spec fn distance(start: [u8], number: [u8]) -> Int {
+  ahead = value_of_digits(number, 10) - value_of_digits(start, 10)
+  if ahead >= 0 { ahead } else { ahead + number_count(start.size) }
+}
+
+proof fn value_is_in_range(number: [u8]) {
+  require is_number(number, number.size)
+
+  claim value_of_digits(number, 10) < number_count(number.size)
+
+  if number.size > 0 { value_is_in_range(number[..number.size - 1]) }
+}
+
+proof fn value_gives_the_digits(a: [u8], b: [u8]) {
+  require is_number(a, a.size), is_number(b, a.size)
+
+  claim if value_of_digits(a, 10) == value_of_digits(b, 10) { a == b }
+
+  if a.size > 0 { value_gives_the_digits(a[..a.size - 1], b[..a.size - 1]) }
+}
+
 // After all nines comes all zeros.
 fn next_number(number: [u8]) -> List<u8> {
+  spec higher = value_of_digits(number, 10) + 1
+
+  proved require is_number(number, number.size)
+
+  claim is_number(result, number.size)
+  claim value_of_digits(result, 10) == if higher == number_count(number.size) { 0 } else { higher }
+
   last = number.last() else return []
   front = number[..number.size - 1]
   if last == '9' { next_number(front) + ['0'] } else { front + [last + 1] }
@@ -10,9 +50,45 @@ fn next_number(number: [u8]) -> List<u8> {
 
 // Returns the first number that isn't listed, counting up from `start`, or none if they all are.
 pub fn first_from(start: [u8], listed: Set<List<u8>>) -> List<u8>? {
+  proved require is_number(start, start.size)
+
+  claim terminates
+  claim if result is some(found) { is_number(found, start.size) and not listed.has(found) }
+  claim if not listed.has(start) { result is some(found) and found == start }
+
+  // No unlisted number is passed over.
+  claim every other: List<u8> {
+    if is_number(other, start.size) and not listed.has(other) {
+      result is some(found) and distance(start, found) <= distance(start, other)
+    }
+  } by {
+    value_is_in_range(other)
+  }
+
   var number = copy start
+  proof value_is_in_range(start)
   while listed.has(number) {
+    invariant is_number(number, start.size)
+    invariant every other: List<u8> {
+      if is_number(other, start.size) and not listed.has(other) {
+        distance(start, number) <= distance(start, other)
+      }
+    }
+
+    decreases number_count(start.size) - distance(start, number)
+
+    proof value_is_in_range(number)
+    prove every other: List<u8> {
+      if is_number(other, start.size) and not listed.has(other) {
+        distance(start, number) < distance(start, other) < number_count(start.size)
+      }
+    } by {
+      value_is_in_range(other)
+      value_gives_the_digits(number, other)
+    }
+
     number = next_number(number)
+    proof value_gives_the_digits(number, start)
     if number == start { return none }
   }
 
