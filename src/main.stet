@@ -74,6 +74,13 @@ fn add_pages_and_reading(edit tree: TreeWriter, layout: Layout, sheet: Sheet) {
 }
 
 fn add_job(edit tree: TreeWriter, job: Job) {
+  // The random samples keep off all of the job's students' numbers, and no others.
+  claim before samples.guessed(_, _, avoided) {
+    (every number in job.students { avoided.has(number.bytes) }) and every number in avoided {
+      any student in job.students { student.bytes == number }
+    }
+  }
+
   tree.add_file("map.json", add => add(bubble_map.encode(job.exam.title, job.layout)))
   add_pages_and_reading(edit tree, job.layout, Sheet.key(job.exam))
   for number in job.students { add_pages(edit tree, job.layout, Sheet.for_student(number)) }

@@ -2,9 +2,10 @@
 import random { Rng }
 import ./answer { one_each }
 import ./exam { Exam }
+import ./layout { Layout }
 import ./question { Filling, Group, digit_groups }
-import ./sheet { Sheet }
-import ./unlisted
+import ./sheet { Sheet, is_filled }
+import ./unlisted { is_number }
 
 fn sample(name: Str, exam: Exam, student: Filling?, choose: fn(Group) -> List<u8>) -> Sheet {
   Sheet {
@@ -36,8 +37,48 @@ fn guess(edit rng: Rng, group: Group) -> List<u8> {
 // The sheet of a student who guesses everything, and isn't among those listed. The same `number`
 // always gives the same answers, since passing over a listed student draws nothing more from `rng`.
 pub fn guessed(exam: Exam, number: Size, listed: Set<List<u8>>) -> Sheet {
+  claim if result.student is some(filling) {
+    filling.size == exam.student_digits and every symbols in filling { is_number(symbols, 1) }
+  }
+
+  claim if result.student is some(filling) {
+    every student in listed {
+      student.size != filling.size or any at, digit in student { not filling[at].has(digit) }
+    }
+  }
+
+  // It only goes without a number if there's none to be had.
+  claim if result.student is none {
+    every other: List<u8> {
+      if is_number(other, exam.student_digits) { listed.has(other) }
+    }
+  }
+
   var rng = random.new(u64(number))
   drawn = digit_groups("digit", exam.student_digits).map(group => pick(edit rng, group))
   student = unlisted.first_from(drawn, listed).map(digits => one_each(digits))
   sample("random{number}", exam, student, group => guess(edit rng, group))
+}
+
+// On any page, a listed student's number has a digit whose bubble the sample leaves empty.
+pub proof fn no_sample_scans_as_a_student(
+  exam: Exam,
+  layout: Layout,
+  number: Size,
+  listed: Set<List<u8>>,
+  student: List<u8>,
+  page: Int,
+) {
+  spec shown = layout.template.student
+
+  require layout.is_of(exam), listed.has(student), student.size == exam.student_digits
+
+  claim if guessed(exam, number, listed) returns sheet
+      and sheet.filling_of(shown, page) returns filling {
+    any at, digit in student {
+      every bubble in shown.bubbles {
+        if bubble.group == at and bubble.symbol == digit { not is_filled(bubble, filling) }
+      }
+    }
+  }
 }
