@@ -61,8 +61,6 @@ pub fn first_from(start: [u8], listed: Set<List<u8>>) -> List<u8>? {
     if is_number(other, start.size) and not listed.has(other) {
       result is some(found) and distance(start, found) <= distance(start, other)
     }
-  } by {
-    value_is_in_range(other)
   }
 
   var number = copy start
@@ -83,12 +81,10 @@ pub fn first_from(start: [u8], listed: Set<List<u8>>) -> List<u8>? {
         distance(start, number) < distance(start, other) < number_count(start.size)
       }
     } by {
-      value_is_in_range(other)
       value_gives_the_digits(number, other)
     }
 
     number = next_number(number)
-    proof value_gives_the_digits(number, start)
     if number == start { return none }
   }
 
