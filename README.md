@@ -16,6 +16,9 @@ so it has to be your own, and can't be `.` or a link. It gets:
 | `key-p1.svg`, … and `key.json` | The completed key, and the ids of its filled bubbles. |
 | `samples/` | A blank sheet, a full one and three random ones (`--samples N`), each with the ids that a scanner should read. |
 
+A random sample never carries a number from the `--students` list. If it draws one, it takes the next
+that isn't listed, or has no number if they all are. So make the samples with the exam's whole list.
+
 Print at 100%. The exit code is 1 for a mistake in the exam or the list of students, 2 for a wrong
 option or an unreadable file, and 3 if the folder can't be made. If only the closing summary can't be
 printed, the folder is whole, and the code is 101, or 141 for a closed pipe.
@@ -67,6 +70,9 @@ question's bubbles can say all of it. That means every letter of a choice or a m
 sign and every digit in its place. Only zeros that don't change the value are added or dropped, and
 zero is keyed as positive.
 
+Proved, for every list of students: the search for an unlisted number ends, and finds the first one
+from where it starts, going round from all nines to all zeros.
+
 Proved, for every job that's accepted:
 - No bubble comes within the clearance of another bubble or a mark, or enters the margin, by the
   limits that the exam gives.
@@ -82,6 +88,8 @@ Proved, for every job that's accepted:
   have the right count of digits.
 - On every page, the bubbles chosen for a student's sheet are those of all that number's digits, and
   no answers. On every sheet, those chosen for the page give its whole number.
+- On every page, the bubbles chosen for a random sample's number aren't those of any listed student.
+  It has one digit in each column, and goes without a number only if every number is listed.
 - Nothing is written until all the inputs have been accepted.
 
 Checked on every run: that the marks, the header and the two numbers have room on the paper, and
@@ -100,6 +108,8 @@ Only tested:
     key's pages, of the bubbles
 - That each student and each page gets a file, and that key.json and the samples' lists of ids are
   right.
+- That a random sample's search starts from the number that it drew, that the list changes nothing
+  else in the samples, the key or the map, and that the same inputs give the same files.
 - That a title keeps all its letters, at half size or more.
 - The paper's size, and the map's ids and names of groups.
 - That a good exam and a good student list are accepted as a whole, and that a `count` has to match
