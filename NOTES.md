@@ -15,6 +15,11 @@ None.
 8. No random sample scans as a student on the list.
 9. A sample's list of ids is exactly what its pages show.
 10. The same inputs always give the same files, random samples included.
+11. Every page of a student's sheet scans as the exam's code, if it has one. If it has sets, the page
+    also scans as exactly one set, the one that sets.csv gives.
+12. A key that scans as a set shows exactly that set's answers.
+13. The bubbles of the code and the set keep every rule that the others do.
+14. Any of sets.csv's lines, given as `--students`, reprint those students' sheets byte for byte.
 
 ## Other rules
 - Questions are numbered from 1, straight through the sections.
@@ -28,7 +33,18 @@ None.
 - A student's number has exactly `student_digits` digits, and is never padded. An empty list of
   students is refused, but `--students` may be left out.
 - An option that's given twice stops the job, so several lists of students have to be joined first.
-- The key has no student number.
+- A key has no student number.
+- `code` and `sets` may be left out, but can't be null or empty. A code is in quotes, and keeps its
+  leading zeros.
+- Every set's answers are checked, even if no student gets that set, and messages name the set.
+- A student's set is a capital, as in `sets`. A comma with no set after it stops the job, and so does
+  any comma if the exam has no sets. So does a number listed twice, even with different sets.
+- The set's bubbles are in the order of `sets`. A page with exactly one filled names it in its byline.
+- The blank sample has no set filled, and the full one has them all. Random samples take the sets in
+  turn from the first, and keep the numbers and answers that they'd have without sets or a code.
+- The code has a row of bubbles for each digit, and the set has one row. Each goes to the right of the
+  student's number, or else below it. Paper with room in neither place is refused.
+- Questions stay a bubble's width further from the code and the set than from each other.
 - A random sample draws its student number without looking at the list. If that number is listed, it
   takes the next higher one that isn't, with as many digits. After all nines comes all zeros. Two
   samples may end up with the same number.
@@ -43,8 +59,8 @@ None.
 - Clearance is the least blank distance from a bubble's edge to anything else that's printed. Two
   bubbles may share it.
 - A bubble keeps its clearance from a mark, or its radius if that's more, and needs no wider space.
-- A long exam runs on to more pages. Each repeats the alignment marks and the student number, and has
-  its own number in bubbles.
+- A long exam runs on to more pages. Each repeats the alignment marks, the student number and any code
+  and set, and has its own number in bubbles.
 - Columns are equally wide, enough for the widest question. A heading stays with its first question.
 - A question needs room for its headings, and for a blank line below if it has several lines of
   bubbles. It's refused as too tall if no column has that much.
