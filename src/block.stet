@@ -1,15 +1,17 @@
-// Shapes the block of bubbles for one question, or for a student's or a page's number.
+// Shapes the block of bubbles for one question, or for a field that every page has.
 import ./geometry { Point, Rect, Scanner, are_spaced, encloses_circle }
 import ./label { Label }
 import ./question { Group, Shape }
 
-// What a block's bubbles record.
-pub type Field = student | page | question(number: Int)
+// What a block's bubbles record. The exam's field holds its code, since no sheet may differ in
+// that.
+pub type Field = student | page | exam(code: Text) | question(number: Int)
 
 pub fn Field.text(self) -> Text {
   match self {
     :student => "student"
     :page => "page"
+    :exam(_) => "exam"
     :question(number) => "q{number}"
   }
 }

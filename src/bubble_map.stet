@@ -30,6 +30,7 @@ spec fn field_name(field: Field) -> [u8] {
   match field {
     :student => "student"
     :page => "page"
+    :exam(_) => "exam"
     :question(number) => ['q'] + signed_decimal(number)
   }
 }

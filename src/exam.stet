@@ -8,8 +8,12 @@ import ./question {
 }
 import ./refusal { Refusal }
 
+pub type Code = Text
+  where 1 <= it.size <= 6 and it.bytes.all(byte => byte is '0'..='9'), "must be 1 to 6 digits"
+
 pub type Exam {
   pub readonly title: Text,
+  pub readonly code: Code?,
   pub readonly paper: Paper,
   pub readonly scanner: Scanner,
   pub readonly student_digits: DigitCount,
@@ -44,13 +48,16 @@ type Width = Millimeters where 1 <= it <= 10_000
 type Title = Text where not it.is_blank(), "can't be blank"
 type QuestionCount = Int where it >= 1
 
-data ExamFile is Json {
+data ExamFile {
   title: Title,
+  code: Code?,
   paper: Text,
   scanner: ScannerLimits,
   student_digits: DigitCount,
   sections: List<Section>,
 } where sections.size > 0, "an exam needs a section"
+
+ExamFile is Json { null_is_none = false }
 
 data ScannerLimits { bubble_mm: Width, clearance_mm: Gap, margin_mm: Gap, mark_mm: Width }
 
@@ -221,6 +228,7 @@ pub fn read(text: Str) -> Exam {
 
   Exam {
     title: file.title,
+    code: file.code,
     paper,
     scanner: file.scanner.in_units(),
     student_digits: file.student_digits,

@@ -1,4 +1,4 @@
-import ./fixtures { example, example_with }
+import ./fixtures { example, example_with, with_members }
 
 fn refusal_of(text: Str) -> Text {
   _ = read(text) catch e { return e.reason }
@@ -60,6 +60,17 @@ test "a mistake in the file is located" {
   expect refusal_of(example_with("1.2,", "-1,"))
     == `line 4: "scanner.clearance_mm": must be 0 to 10000`
   expect refusal_of(example_with("Physics", " ")) == `line 7: "sections[0].title": can't be blank`
+}
+
+test "a code is text of one to six digits" {
+  code = each("7", "0214", "000000")
+  expect read(with_members(example, "\"code\": \"{code}\"")).code is some(kept) and kept == code
+  expect read(example).code is none
+}
+
+test "any other code is refused" {
+  code = each(`""`, `"1234567"`, `"12a"`, `" 12"`, `"-1"`, `"१"`, "214", "null")
+  expect refusal_of(with_members(example, `"code": ` + code)).starts_with(`line 3: "code": `)
 }
 
 test "a damaged file is read or refused, without a panic" (position: u16, new_byte: u8?) {

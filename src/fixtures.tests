@@ -20,3 +20,8 @@ pub fn uniform_exam(paper: Str, count: Size, fields: Str, answer: Str) -> Text {
 }
 
 pub const four_options = `"type": "single", "options": 4`
+
+// The exam with more members, such as `"code": "7"`.
+pub fn with_members(exam: Str, members: Str) -> Text {
+  exam.replace(`"paper"`, members + `, "paper"`)
+}

@@ -40,6 +40,11 @@ pub fn Rect.grown(self, extra: Int) -> Rect {
   Rect { ..self, width: @width + extra, height: @height + extra }
 }
 
+// Extends the rectangle on all four sides.
+pub fn Rect.padded(self, extra: Int) -> Rect {
+  @moved(Point { x: -extra, y: -extra }).grown(2 * extra)
+}
+
 pub fn Rect.is_near(self, other: Rect, gap: Int) -> Bool {
   claim result == not are_apart(self, other, gap)
 

@@ -34,8 +34,11 @@ spec fn is_well_placed(placed: Placed, columns: [Rect], template: Template) -> B
     and encloses(columns[placed.slot.column], placed.slot.frame)
     and encloses(placed.slot.frame, placed.block.frame)
     and placed.block.scanner == template.scanner
-    and every obstacle in template.obstacles() {
+    and (every obstacle in template.obstacles() {
       are_apart(placed.slot.frame, obstacle, template.scanner.clearance)
+    })
+    and every tag in template.tags {
+      are_apart(placed.slot.frame, tag.frame, template.scanner.clearance)
     }
 }
 
@@ -122,8 +125,9 @@ fn arrange(exam: Exam, template: Template) -> Layout {
 
   var obstacles: List<Rect> = template.obstacles()
 
-  // So it isn't read as an answer.
+  // So that these aren't read as answers.
   obstacles.push(template.student.frame.grown(scanner.diameter()))
+  obstacles.append(template.tags.map(tag => tag.frame.padded(scanner.diameter())))
 
   space = Space { columns, obstacles, gap: scanner.gap() }
   slots = space.pack(items.map(item => item.height())) catch e {
@@ -188,8 +192,10 @@ pub fn Layout.blocks_on(self, page: Int) -> List<Block> {
     if placed.slot.page == page { result.has(placed.block) }
   }
 
-  claim result.size == 2 + @questions.count(placed => placed.slot.page == page)
+  claim result.size
+    == 2 + @template.tags.size + @questions.count(placed => placed.slot.page == page)
   claim result[0] == @template.student and result[1] == @template.page_number
+  claim every at, tag in @template.tags { result[2 + at] == tag }
   claim every shown in result { is_clear(shown, @template) }
   claim every j in 0..result.size {
     every i in 0..j {
@@ -198,6 +204,7 @@ pub fn Layout.blocks_on(self, page: Int) -> List<Block> {
   }
 
   var blocks: List<Block> = [@template.student, @template.page_number]
+  blocks.extend(@template.tags)
   for at, placed in @questions {
     invariant every later in at..@questions.size {
       every shown in blocks {

@@ -3,7 +3,7 @@ import json
 import server/scenarios {
   CommandResult, check_all_or_nothing, check_concurrent, read_file, run_command, write_file,
 }
-import ./fixtures { example, example_with, four_options, uniform_exam }
+import ./fixtures { example, example_with, four_options, uniform_exam, with_members }
 
 fn with_tool(scene: fn()) {
   quiz = uniform_exam("A5", 1, four_options, "B")
@@ -31,6 +31,12 @@ fn filled_in(path: Str) -> List<Text> {
   drawing.lines()
     .filter(line => line.starts_with("<circle") and line.contains(`fill="black"`))
     .filter_map(line => line.split('"').get(1).map(id => "{id}"))
+}
+
+fn byline_of(path: Str) -> Text {
+  drawing = read_file(path) else panic("the page was written")
+  line = drawing.split('>').first_where(part => part.contains(" · Page ")) else panic("it has one")
+  line.trim_suffix("</text")
 }
 
 test "the key has its answers and its page's number filled, and no student's" with scenarios {
@@ -204,6 +210,24 @@ test "if every number is listed, a random sample has answers but no number" with
       numbers: ["", "", ""],
     )
   )
+}
+
+test "every sheet has just the exam's code filled, even the blank and the full one" with scenarios {
+  with_tool(() => {
+    write_file("quiz.json", with_members(quiz_with_digits("A4", 2, digits: 3), `"code": "7"`))
+    write_file("class.txt", "001\n")
+    expect run_command("quiz.json --students class.txt --out o")
+      == CommandResult { stdout: "2 questions on 1 page, for 1 student\n" }
+    for name in ["key", "sheets/001", "samples/blank", "samples/full", "samples/random1"] {
+      expect filled_in("o/{name}-p1.svg").filter(id => id.contains("-exam-"))
+        == ["p1-exam-digit1-7"]
+    }
+
+    expect read_file("o/key.json") is some(reading) and reading.contains("p1-exam-digit1-7")
+    expect read_file("o/map.json") is some(map) and not map.contains(`"set"`)
+    expect read_file("o/sets.csv") is none
+    expect byline_of("o/samples/blank-p1.svg") == "Fill in your number · Page 1 of 1"
+  })
 }
 
 test "a title can't add markup to a sheet" with scenarios {

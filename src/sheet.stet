@@ -27,6 +27,7 @@ pub fn Sheet.filling_of(self, shown: Block, page: Int) -> Filling {
   match shown.field {
     :student => @student else blank
     :page => one_each((page + 1).zero_pad(shown.groups.size))
+    :exam(code) => one_each(code)
     :question(number) => if @answers is some(answers) { answers[number - 1] } else { blank }
   }
 }

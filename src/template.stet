@@ -1,8 +1,9 @@
-// The parts that every page has: the marks, the header, and the student's and the page's numbers.
+// The parts that every page has: the marks, the header, the student's and the page's numbers, and
+// the tags, which say which key marks the page.
 import json { Json }
 import ./block { Block }
 import ./exam { Exam }
-import ./geometry { Paper, Point, Rect, Scanner, all_apart, encloses }
+import ./geometry { Paper, Point, Rect, Scanner, all_apart, are_apart, encloses }
 import ./label { Label }
 import ./question { are_digits, digit_groups }
 import ./refusal { Refusal }
@@ -33,6 +34,7 @@ pub type Template {
   pub readonly header: Header,
   pub readonly student: Block,
   pub readonly page_number: Block,
+  pub readonly tags: List<Block>,
 }
   claim @printable.left == @scanner.margin
     and @printable.width == @paper.width - 2 * @scanner.margin
@@ -45,6 +47,7 @@ pub type Template {
   claim is_turned(@marks.top_left, @marks.bottom_right, @paper)
   claim is_turned(@marks.top_right, @marks.bottom_left, @paper)
   claim have_room(frames(@marks, @header, @student, @page_number), @printable, @scanner.clearance)
+  claim are_clear(@tags, frames(@marks, @header, @student, @page_number), @printable, @scanner)
 
 // Whether half a turn of the paper takes `from` exactly onto `to`.
 spec fn is_turned(from: Rect, to: Rect, paper: Paper) -> Bool {
@@ -58,6 +61,15 @@ spec fn is_turned(from: Rect, to: Rect, paper: Paper) -> Bool {
 
 spec fn have_room(parts: [Rect], area: Rect, gap: Int) -> Bool {
   all_apart(parts, gap) and every part in parts { encloses(area, part) }
+}
+
+spec fn are_clear(tags: [Block], parts: [Rect], area: Rect, scanner: Scanner) -> Bool {
+  every at, tag in tags {
+    tag.scanner == scanner
+      and encloses(area, tag.frame)
+      and (every part in parts { are_apart(part, tag.frame, scanner.clearance) })
+      and every earlier in 0..at { are_apart(tags[earlier].frame, tag.frame, scanner.clearance) }
+  }
 }
 
 fn frames(marks: Marks, header: Header, student: Block, page_number: Block) -> [Rect; 9] {
@@ -74,7 +86,7 @@ fn frames(marks: Marks, header: Header, student: Block, page_number: Block) -> [
   ]
 }
 
-// What the questions have to keep away from.
+// What the questions have to keep away from, besides the tags.
 pub fn Template.obstacles(self) -> [Rect; 9] { frames(@marks, @header, @student, @page_number) }
 
 // The distance from a corner mark's outer edge to the header, the page's number or the next mark.
@@ -118,13 +130,17 @@ fn too_small() -> Refusal {
   }
 }
 
+fn fits(part: Rect, others: [Rect], area: Rect, gap: Int) -> Bool {
+  if part.left < area.left or part.right() > area.right() { return false }
+  if part.top < area.top or part.bottom() > area.bottom() { return false }
+  not others.any(other => other.is_near(part, gap))
+}
+
 fn check_room(parts: [Rect], area: Rect, gap: Int) {
   claim succeeds == have_room(parts, area, gap)
 
   for at, part in parts {
-    if part.left < area.left or part.right() > area.right() { fail too_small() }
-    if part.top < area.top or part.bottom() > area.bottom() { fail too_small() }
-    if parts[..at].any(other => other.is_near(part, gap)) { fail too_small() }
+    if not fits(part, parts[..at], area, gap) { fail too_small() }
   }
 }
 
@@ -148,8 +164,10 @@ pub fn Template.new(exam: Exam, page_digits: Size) -> Template {
   header = place_header(exam.title, marks, scanner)
   student = place_student_number(exam.student_digits, marks, header, scanner)
   page_number = place_page_number(page_digits, marks, scanner)
-  check_room(frames(marks, header, student, page_number), printable, scanner.clearance)
-  Template { paper, scanner, printable, marks, header, student, page_number }
+  parts = frames(marks, header, student, page_number)
+  check_room(parts, printable, scanner.clearance)
+  tags = place_tags(shape_tags(exam), student.frame, parts, printable, scanner)
+  Template { paper, scanner, printable, marks, header, student, page_number, tags }
 }
 
 // The student's number begins the first column.
@@ -169,4 +187,42 @@ fn place_page_number(digits: Size, marks: Marks, scanner: Scanner) -> Block {
     x: corner.left + mark_step(scanner),
     y: corner.bottom() - shaped.frame.height,
   })
+}
+
+fn shape_tags(exam: Exam) -> List<Block> {
+  var tags = List<Block>()
+  if exam.code is some(code) {
+    caption = block.caption("Exam", "Exam", exam.scanner)
+    tags.push(block.rows(:exam(code), caption, digit_groups("digit", code.size), exam.scanner))
+  }
+
+  tags
+}
+
+// The tags are stacked beside the student's number, where they displace the fewest questions. One
+// that has no room there goes below it.
+fn place_tags(
+  shaped: [Block],
+  student: Rect,
+  parts: [Rect],
+  area: Rect,
+  scanner: Scanner,
+) -> List<Block> {
+  space = scanner.diameter() + scanner.gap()
+  beside = Point { x: student.right() + space, y: student.top }
+  below = Point { x: student.left, y: student.bottom() + space }
+
+  var corners = [beside, below], tags = List<Block>()
+  for tag in shaped {
+    taken = parts + tags.map(earlier => earlier.frame)
+    at = corners.find_where(corner => fits(tag.placed_at(corner).frame, taken, area, scanner.gap()))
+      else fail Refusal {
+        reason: "the paper has no room for the {tag.field.text()} bubbles at this spacing",
+      }
+
+    tags.push(tag.placed_at(corners[at]))
+    corners[at].y += tag.frame.height + space
+  }
+
+  tags
 }

@@ -1,4 +1,4 @@
-import ./fixtures { example, example_with }
+import ./fixtures { example, example_with, with_members }
 
 test "the marks are in the corners, with one more below the top left" {
   marks = Template(exam.read(example), 1).marks
@@ -28,4 +28,21 @@ test "paper with no room for the fixed parts is refused" {
     example_with(`"student_digits": 7`, `"student_digits": 40`),
   )
   expect Template(exam.read(text), 1) fails Refusal { .. }
+}
+
+fn tag_corners(paper: Str, members: Str) -> List<(Int, Int)> {
+  template = Template(exam.read(with_members(example_with("A4", paper), members)), 1)
+  template.tags.map(tag => (tag.frame.left, tag.frame.top - template.student.frame.top))
+}
+
+test "the code goes beside the student's number, or else below it" {
+  expect tag_corners("A4", `"code": "0214"`) == [(5500, 0)]
+  expect tag_corners("100x297", `"code": "0214"`) == [(1000, 5760)]
+}
+
+test "paper with no room for the code is refused" {
+  expect tag_corners("120x120", `"code": "1"`).size == 1
+  expect tag_corners("120x120", `"code": "123456"`) fails Refusal {
+    reason: "the paper has no room for the exam bubbles at this spacing",
+  }
 }

@@ -72,6 +72,10 @@ def random_exam():
     }
 
 
+def with_code(exam):
+    return {**exam, "code": "".join(rng.choices("0123456789", k=rng.randint(1, 6)))}
+
+
 def edges_of_mark(mark):
     return (mark["left"], mark["top"], mark["left"] + mark["width"], mark["top"] + mark["height"])
 
@@ -169,6 +173,7 @@ def scan(name, byline, exam, bubble_map):
         black = {circle.center for circle in circles if circle.fill == "black"}
         on_page = [entry for entry in entries if (entry["x"], entry["y"]) in black]
         assert int(values_of("page", on_page)) == page
+        assert values_of("exam", on_page) == exam.get("code", "")
         filled += on_page
 
     return filled
@@ -204,10 +209,29 @@ def check_questions_are_whole(bubble_map, count):
         patches.append((page, patch))
 
 
+def tags_of(exam):
+    return [field for member, field in [("code", "exam")] if member in exam]
+
+
+def check_tags(exam, bubble_map):
+    """Each is in one place on every page, clear of the marks, and a blank line from any question."""
+    radius, clearance, *_ = limits_of(exam)
+    gap = max(radius, clearance)
+    marks = [edges_of_mark(mark) for mark in bubble_map["marks"].values()]
+    answers = {(entry["x"], entry["y"]) for entry in bubble_map["bubbles"] if entry["field"].startswith("q")}
+    for field in tags_of(exam):
+        entries = [entry for entry in bubble_map["bubbles"] if entry["field"] == field]
+        places = Counter((entry["x"], entry["y"], entry["group"], entry["value"]) for entry in entries)
+        assert set(places.values()) == {bubble_map["pages"]}
+        for x, y, *_ in places:
+            assert all(distance_to(mark, x, y) >= radius + gap for mark in marks)
+            assert all(math.dist((x, y), answer) >= 4 * radius + gap for answer in answers)
+
+
 def check_samples(name, filled, bubble_map, runs):
     """The blank sample has nothing filled, the full one everything, and a random one a valid answer."""
-    fillable = [entry for entry in bubble_map["bubbles"] if entry["field"] != "page"]
-    chosen = [entry for entry in filled if entry["field"] != "page"]
+    fillable = [entry for entry in bubble_map["bubbles"] if entry["field"] not in ["page", "exam"]]
+    chosen = [entry for entry in filled if entry["field"] not in ["page", "exam"]]
     if name != "samples/random1":
         assert chosen == {"samples/blank": [], "samples/full": fillable}[name]
         return
@@ -230,6 +254,7 @@ def check_job(exam, students):
     runs = [run for section in exam["sections"] for run in section["questions"]]
     answers = [Decimal(answer) if run["type"] == "numeric" else answer for run in runs for answer in run["answers"]]
     check_questions_are_whole(bubble_map, len(answers))
+    check_tags(exam, bubble_map)
     for name, byline in BYLINES.items():
         filled = scan(name, byline, exam, bubble_map)
         assert [entry["id"] for entry in filled] == json.loads((JOB / f"{name}.json").read_bytes())["filled"]
@@ -245,7 +270,7 @@ def check_job(exam, students):
     for student in students:
         filled = scan(f"sheets/{student}", f"Student {student}", exam, bubble_map)
         assert values_of("student", filled) == student * bubble_map["pages"]
-        assert {entry["field"] for entry in filled} == {"student", "page"}
+        assert {entry["field"] for entry in filled} == {"student", "page", *tags_of(exam)}
 
     assert len(list(JOB.rglob("*.svg"))) == (len(BYLINES) + len(students)) * bubble_map["pages"]
     return bubble_map["pages"]
@@ -339,6 +364,10 @@ def main():
     # With two digits, the longest run lists every number. Twenty are too many for a 64-bit integer.
     for paper, digits in [("A5", 2), ("A4", 20)]:
         try_listing_samples({**example, "paper": paper, "student_digits": digits})
+
+    for tagged in [with_code]:
+        made = sum(try_job(tagged(random_exam())) > 0 for _ in range(12))
+        assert made >= 8, made
 
 
 main()

@@ -41,6 +41,7 @@ def fields_of(exam, pages):
     fields = {
         "student": ("No.", digit_lines("digit", exam["student_digits"]), []),
         "page": ("Page", digit_lines("digit", len(str(pages))), []),
+        "exam": ("Exam", digit_lines("digit", len(exam.get("code", ""))), []),
     }
     number = 0
     for section in exam["sections"]:
