@@ -5,13 +5,14 @@ import ./question { Group, Shape }
 
 // What a block's bubbles record. The exam's field holds its code, since no sheet may differ in
 // that.
-pub type Field = student | page | exam(code: Text) | question(number: Int)
+pub type Field = student | page | exam(code: Text) | set | question(number: Int)
 
 pub fn Field.text(self) -> Text {
   match self {
     :student => "student"
     :page => "page"
     :exam(_) => "exam"
+    :set => "set"
     :question(number) => "q{number}"
   }
 }

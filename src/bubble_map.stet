@@ -31,6 +31,7 @@ spec fn field_name(field: Field) -> [u8] {
     :student => "student"
     :page => "page"
     :exam(_) => "exam"
+    :set => "set"
     :question(number) => ['q'] + signed_decimal(number)
   }
 }

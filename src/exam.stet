@@ -11,9 +11,13 @@ import ./refusal { Refusal }
 pub type Code = Text
   where 1 <= it.size <= 6 and it.bytes.all(byte => byte is '0'..='9'), "must be 1 to 6 digits"
 
+// The letter of one shuffling of the question booklet.
+pub type SetName = Text where it.size == 1 and it[0] is 'A'..='Z', "must be one capital letter"
+
 pub type Exam {
   pub readonly title: Text,
   pub readonly code: Code?,
+  pub readonly sets: List<SetName>,  // This is empty if all the booklets are alike.
   pub readonly paper: Paper,
   pub readonly scanner: Scanner,
   pub readonly student_digits: DigitCount,
@@ -21,6 +25,15 @@ pub type Exam {
 }
   // Questions are numbered from 1, straight through the sections.
   claim are_numbered(@questions)
+  claim have_keys(@questions, @sets)
+
+pub fn Exam.key_count(self) -> Size {
+  if @sets.is_empty() { 1 } else { @sets.size }
+}
+
+spec fn have_keys(questions: [Question], sets: [SetName]) -> Bool {
+  every asked in questions { asked.keys.size == max(sets.size, 1) }
+}
 
 spec fn are_numbered(questions: [Question]) -> Bool {
   every at, asked in questions { asked.number == at + 1 }
@@ -31,10 +44,12 @@ pub type Question {
   pub readonly section: Text,
   pub readonly starts_section: Bool,
   pub readonly shape: Shape,
-  pub readonly key: Filling,
+  pub readonly keys: List<Filling>,  // One for each of the exam's sets, in order, or else just one.
 }
   claim every groups: List<Group> {
-    if @shape.has_groups(groups) { answer.fits(@key, groups) }
+    if @shape.has_groups(groups) {
+      every key in @keys { answer.fits(key, groups) }
+    }
   }
 
 // The rest of these types are the file as staff write it.
@@ -48,9 +63,14 @@ type Width = Millimeters where 1 <= it <= 10_000
 type Title = Text where not it.is_blank(), "can't be blank"
 type QuestionCount = Int where it >= 1
 
+type SetNames = List<SetName>
+  where 2 <= it.size <= 8 and it.all(name => it.count(other => other == name) == 1),
+    "must be 2 to 8 different letters"
+
 data ExamFile {
   title: Title,
   code: Code?,
+  sets: SetNames?,
   paper: Text,
   scanner: ScannerLimits,
   student_digits: DigitCount,
@@ -69,14 +89,18 @@ type Run = single(ChoiceRun) | multiple(ChoiceRun) | matching(MatchingRun) | num
 
 Run is Json { tag = :member("type") }
 
-data ChoiceRun { count: QuestionCount, options: ChoiceCount, answers: List<Text> }
-data MatchingRun { count: QuestionCount, rows: RowCount, options: MatchCount, answers: List<Text> }
+type Answers = plain(List<Text>) | by_set(Map<Text, List<Text>>)
+
+Answers is Json { tag = :untagged }
+
+data ChoiceRun { count: QuestionCount, options: ChoiceCount, answers: Answers }
+data MatchingRun { count: QuestionCount, rows: RowCount, options: MatchCount, answers: Answers }
 
 data NumericRun {
   count: QuestionCount,
   digits: DigitCount,
   decimals: DecimalCount = 0,
-  answers: List<Text>,
+  answers: Answers,
 }
 
 // The file has tenths of a millimeter, so half of any length in it is still a whole number of
@@ -120,8 +144,8 @@ fn ScannerLimits.in_units(self) -> Scanner {
   }
 }
 
-fn Run.parts(self) -> (Shape, QuestionCount, [Text]) {
-  claim written_as(result.0, result.2) == @written()
+fn Run.parts(self) -> (Shape, QuestionCount, Answers) {
+  claim written_as(result.0, result.1, result.2) == @written()
 
   match self {
     :single(run) => (:single(run.options), run.count, run.answers)
@@ -131,90 +155,168 @@ fn Run.parts(self) -> (Shape, QuestionCount, [Text]) {
   }
 }
 
-// One question, as the file has it.
-spec data Written { shape: Shape, answer: Text }
+// One question, as the file has it. Its answers are at this place in each of its run's lists.
+spec data Written { shape: Shape, count: Int, answers: Answers, place: Int }
 
-spec fn written_as(shape: Shape, answers: [Text]) -> [Written] {
-  answers.map(text => Written { shape, answer: text })
+spec fn written_as(shape: Shape, count: Int, answers: Answers) -> [Written] {
+  range_list(0, count).map(place => Written { shape, count, answers, place })
 }
 
 spec fn Run.written(self) -> [Written] {
   match self {
-    :single(run) => written_as(:single(run.options), run.answers)
-    :multiple(run) => written_as(:multiple(run.options), run.answers)
-    :matching(run) => written_as(:matching(run.rows, run.options), run.answers)
-    :numeric(run) => written_as(:numeric(run.digits, run.decimals), run.answers)
+    :single(run) => written_as(:single(run.options), run.count, run.answers)
+    :multiple(run) => written_as(:multiple(run.options), run.count, run.answers)
+    :matching(run) => written_as(:matching(run.rows, run.options), run.count, run.answers)
+    :numeric(run) => written_as(:numeric(run.digits, run.decimals), run.count, run.answers)
   }
 }
 
 spec fn Section.written(self) -> [Written] { @questions.flat_map(run => run.written()) }
 
-spec fn are_as_written(questions: [Question], written: [Written]) -> Bool {
-  questions.size == written.size and every at, asked in questions {
-    asked.shape == written[at].shape and answer.says(asked.key, written[at].answer, asked.shape)
+// The list that's written for this one of the exam's keys, which is empty if there's none.
+spec fn Answers.written_for(self, sets: [SetName], key: Int) -> [Text] {
+  match self {
+    :plain(list) => if sets.is_empty() { list } else { [] }
+    :by_set(lists) => if sets.get(key) is some(set) and lists.get(set) is some(list) {
+      list
+    } else {
+      []
+    }
   }
 }
 
-fn add_questions(edit questions: List<Question>, section: Section) {
-  proved require are_numbered(questions)
+spec fn is_as_written(asked: Question, written: Written, sets: [SetName]) -> Bool {
+  asked.shape == written.shape and every at, key in asked.keys {
+    list = written.answers.written_for(sets, at)
+    list.size == written.count
+      and 0 <= written.place < list.size
+      and answer.says(key, list[written.place], asked.shape)
+  }
+}
+
+spec fn are_as_written(questions: [Question], written: [Written], sets: [SetName]) -> Bool {
+  questions.size == written.size
+    and every at, asked in questions { is_as_written(asked, written[at], sets) }
+}
+
+// Returns a list for each key, in the order of `sets`. A refusal begins with `place`.
+fn Answers.lists(self, sets: [SetName], place: Str) -> List<List<Text>> {
+  match self {
+    :plain(list) if sets.is_empty() => [list]
+    :plain(_) => fail Refusal {
+      reason: "{place}: the answers need a list for each of the sets {sets.join(", ")}",
+    }
+    :by_set(_) if sets.is_empty() => fail Refusal {
+      reason: "{place}: the answers have to be one list, since the exam has no sets",
+    }
+    :by_set(named) => {
+      var lists = List<List<Text>>()
+      for set in sets {
+        lists.push(named.get(set) else fail Refusal { reason: "{place}: set {set} has no answers" })
+      }
+
+      if named.keys().first_where(name => not sets.any(set => set == name)) is some(unknown) {
+        fail Refusal { reason: "{place}: the exam has no set {json.quote(unknown)}" }
+      }
+
+      lists
+    }
+  }
+}
+
+fn naming(set: SetName?) -> Text {
+  if set is some(name) { ", set {name}" } else { "" }
+}
+
+fn read_key(section: Str, number: Int, set: SetName?, shape: Shape, written: Str) -> Filling {
+  answer.fill(shape, written) catch problem {
+    fail Refusal {
+      reason: "{section}, question {number}{naming(set)}: "
+        + "its bubbles can't express {json.quote(written)}: {answer.explain(problem)}",
+    }
+  }
+}
+
+fn add_questions(edit questions: List<Question>, section: Section, sets: [SetName]) {
+  proved require are_numbered(questions) and have_keys(questions, sets)
 
   claim (old questions).is_prefix_of(questions) and are_numbered(questions)
+  claim have_keys(questions, sets)
   claim if succeeds {
-    are_as_written(questions[old questions.size..], section.written())
+    are_as_written(questions[old questions.size..], section.written(), sets)
   }
 
   first_number = questions.size + 1
   for run_at, run in section.questions {
     spec earlier = section.questions[..run_at].flat_map(done => done.written())
 
-    invariant are_as_written(questions[old questions.size..], earlier)
+    invariant are_as_written(questions[old questions.size..], earlier, sets)
 
     (shape, count, answers) = run.parts()
+    place = "{section.title}, from question {questions.size + 1}"
+    lists = answers.lists(sets, place)
 
     // One answer left out would shift the key of every question after it.
-    if answers.size != count {
+    if lists.find_where(list => list.size != count) is some(key) {
       fail Refusal {
-        reason: "{section.title}, from question {questions.size + 1}: "
-          + "the count is {count}, but the list has {answers.size.with_noun("answer", "answers")}",
+        reason: "{place}{naming(sets.get(key))}: the count is {count}, "
+          + "but the list has {lists[key].size.with_noun("answer", "answers")}",
       }
     }
 
-    for at, written in answers {
+    for at in 0..count {
       invariant are_as_written(
         questions[old questions.size..],
-        earlier + written_as(shape, answers[..at]),
+        earlier + written_as(shape, count, answers)[..at],
+        sets,
       )
 
       number = questions.size + 1
-      key = answer.fill(shape, written) catch problem {
-        fail Refusal {
-          reason: "{section.title}, question {number}: "
-            + "its bubbles can't express {json.quote(written)}: {answer.explain(problem)}",
-        }
+      var keys = List<Filling>()
+      for key, list in lists {
+        keys.push(read_key(section.title, number, sets.get(key), shape, list[at]))
       }
 
       starts_section = number == first_number
-      questions.push(Question { number, section: section.title, starts_section, shape, key })
+      questions.push(Question { number, section: section.title, starts_section, shape, keys })
     }
   }
 }
 
+fn describe(error: json.Error, text: Str) -> Text {
+  // The reader's usual message has a star in place of a set's name.
+  if error.logged_path().contains(".answers.*") { return error.public_message() }
+
+  // An object of answers is only worth suggesting for an exam that has sets.
+  message: Text = "{error}"
+  has_sets = json.parse(text).at("sets").has_value() catch _ { false }
+  if has_sets { message } else { message.trim_suffix(" or an object") }
+}
+
 // Only some of the reader's messages say which line they're about.
 fn with_line(error: json.Error, text: Str) -> Text {
-  message = "{error}"
+  message = describe(error, text)
   offset = error.offset else return message
   line = "line {scan.position(text, offset).line}"
   if message.contains(line) { message } else { "{line}: {message}" }
 }
 
 pub fn read(text: Str) -> Exam {
-  // No question is dropped, added or moved, and each one's key says its own answer.
+  // No question is dropped, added or moved, and each of its keys says that set's answer to it.
   claim if succeeds and json.decode_strict<ExamFile>(text) returns decoded {
-    are_as_written(result.questions, decoded.sections.flat_map(section => section.written()))
+    are_as_written(
+      result.questions,
+      decoded.sections.flat_map(section => section.written()),
+      result.sets,
+    )
   }
 
   claim if succeeds and json.decode_strict<ExamFile>(text) returns decoded {
     decoded.scanner.are_kept_by(result.scanner) and result.student_digits == decoded.student_digits
+  }
+
+  claim if succeeds and json.decode_strict<ExamFile>(text) returns decoded {
+    result.code == decoded.code and result.sets == (decoded.sets else [])
   }
 
   file = json.decode_strict<ExamFile>(text) catch e { fail Refusal { reason: with_line(e, text) } }
@@ -223,12 +325,14 @@ pub fn read(text: Str) -> Exam {
     reason: `"paper" must be A3, A4, A5, Letter, Legal, or millimeters as in "297x210"`,
   }
 
+  sets: List<SetName> = if file.sets is some(names) { names } else { [] }
   var questions = List<Question>()
-  for section in file.sections { add_questions(edit questions, section) }
+  for section in file.sections { add_questions(edit questions, section, sets) }
 
   Exam {
     title: file.title,
     code: file.code,
+    sets,
     paper,
     scanner: file.scanner.in_units(),
     student_digits: file.student_digits,

@@ -1,4 +1,4 @@
-import ./fixtures { example, example_with, with_members }
+import ./fixtures { example, example_with, quiz_in_sets, with_members }
 
 fn refusal_of(text: Str) -> Text {
   _ = read(text) catch e { return e.reason }
@@ -13,7 +13,7 @@ test "questions are numbered straight through the sections" {
       .map(question => "{question.number} {question.section}")
     == ["1 Physics", "15 Chemistry", "28 Mathematics"]
   expect exam.questions[25].shape == :numeric(3, 0)
-  expect exam.questions[25].key == answer.one_each("-286")
+  expect exam.questions[25].keys == [answer.one_each("-286")]
 }
 
 test "lengths become hundredths of a millimeter" {
@@ -73,8 +73,52 @@ test "any other code is refused" {
   expect refusal_of(with_members(example, `"code": ` + code)).starts_with(`line 3: "code": `)
 }
 
+test "each set has its own key, in the order of the sets" {
+  exam = read(quiz_in_sets.replace(`["A", "B", "C"]`, `["B", "C", "A"]`))
+  expect exam.sets == ["B", "C", "A"]
+  expect exam.questions[2].keys.map(key => key[0].utf8_lossy()) == ["BD", "ABD", "AC"]
+}
+
+test "the sets are two to eight different capitals" {
+  sets = each(
+    "[]",
+    `["A"]`,
+    `["A", "B", "A"]`,
+    `["A", "b"]`,
+    `["A", "BC"]`,
+    `["A", ""]`,
+    `["A", "É"]`,
+    `["A", "B", "C", "D", "E", "F", "G", "H", "I"]`,
+    `"ABC"`,
+    "null",
+  )
+  expect refusal_of(quiz_in_sets.replace(`["A", "B", "C"]`, sets)).starts_with(`line 1: "sets`)
+}
+
+fn with_third_answers(answers: Str) -> Text {
+  refusal_of(quiz_in_sets.replace(`{"C": ["ABD"], "A": ["AC"], "B": ["BD"]}`, answers))
+}
+
+test with_third_answers {
+  `["A"]`                                     => "Physics, from question 3: the answers need a list for each of the sets A, B, C"
+  `{"C": ["A"], "A": ["A"]}`                  => "Physics, from question 3: set B has no answers"
+  `{"A": ["A"], "b": ["A"], "C": ["A"]}`      => "Physics, from question 3: set B has no answers"
+  `{"A": ["A"], "B": ["A"], "C": ["A"], "D": ["A"]}` => `Physics, from question 3: the exam has no set "D"`
+  `{"A": ["A"], "B": ["A"], "C": ["A"], "B": ["A"]}` => `line 7: "sections[0].questions[1].answers.B": appears twice`
+  `{"A": ["A"], "B": "A", "C": ["A"]}`        => `line 7: "sections[0].questions[1].answers.B": must be a list`
+  `{"A": ["A"], "B": ["A"], "C": []}`         => "Physics, from question 3, set C: the count is 1, but the list has 0 answers"
+  `{"A": ["A"], "B": ["A", "B"], "C": ["A"]}` => "Physics, from question 3, set B: the count is 1, but the list has 2 answers"
+}
+
+test "an exam without sets takes only plain lists" {
+  expect refusal_of(example_with(`["-286", "14"]`, each(`{"A": ["-286", "14"]}`, `{}`)))
+    == "Chemistry, from question 26: the answers have to be one list, since the exam has no sets"
+  expect refusal_of(example_with(`["-286", "14"]`, `"-286"`))
+    == `line 18: "sections[1].questions[3].answers": must be a list`
+}
+
 test "a damaged file is read or refused, without a panic" (position: u16, new_byte: u8?) {
-  var bytes = copy example.bytes
+  var bytes = copy each(example, quiz_in_sets).bytes
   at = Int(position) % bytes.size
   if new_byte is some(byte) { bytes[at] = byte } else { bytes.truncate(at) }
   _ = refusal_of(bytes.utf8_lossy())

@@ -25,3 +25,17 @@ pub const four_options = `"type": "single", "options": 4`
 pub fn with_members(exam: Str, members: Str) -> Text {
   exam.replace(`"paper"`, members + `, "paper"`)
 }
+
+pub const quiz_in_sets: Str = """
+  \{"title": "Quiz", "code": "0214", "sets": ["A", "B", "C"], "paper": "A4", "student_digits": 3,
+   "scanner": \{"bubble_mm": 3.6, "clearance_mm": 1.2, "margin_mm": 10, "mark_mm": 5},
+   "sections": [\{"title": "Physics", "questions": [
+     \{"type": "single", "count": 2, "options": 4,
+      "answers": \{"A": ["B", "D"], "B": ["D", "B"], "C": ["A", "C"]}},
+     \{"type": "multiple", "count": 1, "options": 4,
+      "answers": \{"C": ["ABD"], "A": ["AC"], "B": ["BD"]}},
+     \{"type": "matching", "count": 1, "rows": 2, "options": 3,
+      "answers": \{"A": ["A-PQ B-R"], "B": ["A-R B-PQ"], "C": ["A-QR B-P"]}},
+     \{"type": "numeric", "count": 1, "digits": 2, "decimals": 1,
+      "answers": \{"A": ["-12.5"], "B": ["3"], "C": ["0.5"]}}]}]}
+  """

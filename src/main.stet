@@ -48,7 +48,8 @@ type Job { exam: Exam, layout: Layout, students: List<Text>, random_samples: Siz
 fn Job.summary(self) -> Text {
   questions = @exam.questions.size.with_noun("question", "questions")
   pages = @layout.page_count().with_noun("page", "pages")
-  "{questions} on {pages}, for {@students.size.with_noun("student", "students")}"
+  sets: Text = if @exam.sets.is_empty() { "" } else { ", in {@exam.sets.size} sets" }
+  "{questions} on {pages}{sets}, for {@students.size.with_noun("student", "students")}"
 }
 
 fn read_input(file: cli.File) -> Text {
@@ -82,7 +83,10 @@ fn add_job(edit tree: TreeWriter, job: Job) {
   }
 
   tree.add_file("map.json", add => add(bubble_map.encode(job.exam.title, job.layout)))
-  add_pages_and_reading(edit tree, job.layout, Sheet.key(job.exam))
+  for key in 0..job.exam.key_count() {
+    add_pages_and_reading(edit tree, job.layout, Sheet.key(job.exam, key))
+  }
+
   for number in job.students { add_pages(edit tree, job.layout, Sheet.for_student(number)) }
 
   add_pages_and_reading(edit tree, job.layout, samples.blank())

@@ -3,7 +3,7 @@ import json
 import server/scenarios {
   CommandResult, check_all_or_nothing, check_concurrent, read_file, run_command, write_file,
 }
-import ./fixtures { example, example_with, four_options, uniform_exam, with_members }
+import ./fixtures { example, example_with, four_options, quiz_in_sets, uniform_exam, with_members }
 
 fn with_tool(scene: fn()) {
   quiz = uniform_exam("A5", 1, four_options, "B")
@@ -227,6 +227,43 @@ test "every sheet has just the exam's code filled, even the blank and the full o
     expect read_file("o/map.json") is some(map) and not map.contains(`"set"`)
     expect read_file("o/sets.csv") is none
     expect byline_of("o/samples/blank-p1.svg") == "Fill in your number · Page 1 of 1"
+  })
+}
+
+test "each set has a key, in place of the only one" with scenarios {
+  with_tool(() => {
+    write_file("quiz.json", quiz_in_sets)
+    expect run_command("quiz.json --out o")
+      == CommandResult { stdout: "5 questions on 1 page, in 3 sets, for 0 students\n" }
+    expect filled_in("o/key-B-p1.svg").map(id => id.trim_prefix("p1-")).join(" ")
+      == "page-digit1-1 exam-digit1-0 exam-digit2-2 exam-digit3-1 exam-digit4-4 set-choice-B "
+        + "q1-choice-D q2-choice-B q3-choice-B q3-choice-D q4-rowA-R q4-rowB-P q4-rowB-Q "
+        + "q5-sign-plus q5-digit1-0 q5-digit2-3 q5-decimal1-0"
+
+    for set in ["A", "B", "C"] {
+      reading = json.parse(read_file("o/key-{set}.json") else panic("there's a reading"))
+      expect reading.at("filled").decode<List<Text>>() == filled_in("o/key-{set}-p1.svg")
+      expect byline_of("o/key-{set}-p1.svg") == "ANSWER KEY · Set {set} · Page 1 of 1"
+    }
+
+    for name in ["key.json", "key-p1.svg", "sets.csv"] { expect read_file("o/{name}") is none }
+  })
+}
+
+test "a fault in a set's answers stops the job, even if nobody gets that set" with scenarios {
+  with_tool(() => {
+    write_file("class.txt", "101\n")
+    write_file("quiz.json", quiz_in_sets.replace(`"0.5"`, `"0.25"`))
+    expect run_command("quiz.json --students class.txt --out o") == stopped(
+      1,
+      `quiz.json: Physics, question 5, set C: its bubbles can't express "0.25": `
+        + "it has too many digits after the point",
+    )
+
+    write_file("quiz.json", quiz_in_sets.replace(`, "B": ["BD"]`, ""))
+    expect run_command("quiz.json --students class.txt --out o")
+      == stopped(1, "quiz.json: Physics, from question 3: set B has no answers")
+    expect read_file("o/map.json") is none
   })
 }
 

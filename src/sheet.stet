@@ -2,7 +2,7 @@
 import json { Json }
 import ./answer { one_each }
 import ./block { Block, Bubble }
-import ./exam { Exam }
+import ./exam { Exam, SetName }
 import ./layout { Layout }
 import ./question { Filling, Group }
 
@@ -10,6 +10,7 @@ pub data Sheet {
   name: Text,  // How the names of its files begin.
   byline: Text,
   student: Filling? = none,
+  sets: List<SetName> = [],
   answers: List<Filling>? = none,
 }
 
@@ -17,9 +18,14 @@ pub fn Sheet.for_student(number: Str) -> Sheet {
   Sheet { name: "sheets/{number}", byline: "Student {number}", student: one_each(number) }
 }
 
-// The key has no student number, so it can't be taken for anyone's sheet.
-pub fn Sheet.key(exam: Exam) -> Sheet {
-  Sheet { name: "key", byline: "ANSWER KEY", answers: exam.questions.map(asked => asked.key) }
+// A key has no student number, so it can't be taken for anyone's sheet.
+pub fn Sheet.key(exam: Exam, key: Size) -> Sheet {
+  require key < exam.key_count()
+
+  answers = exam.questions.map(asked => asked.keys[key])
+  sheet = Sheet { name: "key", byline: "ANSWER KEY", answers }
+  set = exam.sets.get(key) else return sheet
+  Sheet { ..sheet, name: "key-{set}", sets: [set] }
 }
 
 pub fn Sheet.filling_of(self, shown: Block, page: Int) -> Filling {
@@ -28,6 +34,7 @@ pub fn Sheet.filling_of(self, shown: Block, page: Int) -> Filling {
     :student => @student else blank
     :page => one_each((page + 1).zero_pad(shown.groups.size))
     :exam(code) => one_each(code)
+    :set => [@sets.map(name => name[0])]
     :question(number) => if @answers is some(answers) { answers[number - 1] } else { blank }
   }
 }
@@ -99,13 +106,13 @@ pub proof fn the_whole_page_number_is_shown(layout: Layout, sheet: Sheet, page: 
   }
 }
 
-pub proof fn the_whole_answer_is_shown(exam: Exam, layout: Layout, at: Size, page: Int) {
-  require layout.is_of(exam), at < exam.questions.size
+pub proof fn the_whole_answer_is_shown(exam: Exam, layout: Layout, key: Size, at: Size, page: Int) {
+  require layout.is_of(exam), key < exam.key_count(), at < exam.questions.size
 
   spec shown = layout.questions[at].block
 
-  claim if Sheet.key(exam) returns sheet and sheet.filling_of(shown, page) returns filling {
-    every group, symbols in exam.questions[at].key { shows(shown, filling, group, symbols) }
+  claim if Sheet.key(exam, key) returns sheet and sheet.filling_of(shown, page) returns filling {
+    every group, symbols in exam.questions[at].keys[key] { shows(shown, filling, group, symbols) }
   }
 }
 

@@ -95,9 +95,10 @@ fn draw_block(shown: Block, page: Int, filling: Filling) -> Html {
 
 pub fn draw_page(layout: Layout, page: Int, sheet: Sheet) -> Text {
   template = layout.template
+  set: Text = if sheet.sets is [only] { " · Set {only}" } else { "" }
   byline = Label {
     frame: template.header.byline,
-    text: "{sheet.byline} · Page {page + 1} of {layout.page_count()}",
+    text: "{sheet.byline}{set} · Page {page + 1} of {layout.page_count()}",
   }
 
   marks = template.marks.printed().map(draw_mark)

@@ -5,7 +5,7 @@ import ./block { Block }
 import ./exam { Exam }
 import ./geometry { Paper, Point, Rect, Scanner, all_apart, are_apart, encloses }
 import ./label { Label }
-import ./question { are_digits, digit_groups }
+import ./question { Group, are_digits, digit_groups }
 import ./refusal { Refusal }
 
 const instructions = "Fill each bubble completely, in black or blue. Don't write near the squares."
@@ -194,6 +194,11 @@ fn shape_tags(exam: Exam) -> List<Block> {
   if exam.code is some(code) {
     caption = block.caption("Exam", "Exam", exam.scanner)
     tags.push(block.rows(:exam(code), caption, digit_groups("digit", code.size), exam.scanner))
+  }
+
+  if not exam.sets.is_empty() {
+    choice = Group { name: "choice", symbols: exam.sets.map(name => name[0]) }
+    tags.push(block.rows(:set, block.caption("Set", "Set", exam.scanner), [choice], exam.scanner))
   }
 
   tags

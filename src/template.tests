@@ -1,4 +1,4 @@
-import ./fixtures { example, example_with, with_members }
+import ./fixtures { example, example_with, quiz_in_sets, with_members }
 
 test "the marks are in the corners, with one more below the top left" {
   marks = Template(exam.read(example), 1).marks
@@ -45,4 +45,14 @@ test "paper with no room for the code is refused" {
   expect tag_corners("120x120", `"code": "123456"`) fails Refusal {
     reason: "the paper has no room for the exam bubbles at this spacing",
   }
+}
+
+fn set_corner(paper: Str) -> (Int, Int) {
+  template = Template(exam.read(quiz_in_sets.replace("A4", paper)), 1)
+  (template.tags[1].frame.left, template.tags[1].frame.top - template.student.frame.top)
+}
+
+test "the set goes under the code, or beside the student's number if only it fits there" {
+  expect set_corner("A4") == (3580, 2340)
+  expect set_corner("100x297") == (3580, 0)
 }
