@@ -9,7 +9,7 @@ import system
 import ./bubble_map
 import ./exam { Exam }
 import ./layout { Layout }
-import ./roster
+import ./roster { Student }
 import ./samples
 import ./sheet { Sheet }
 import ./svg
@@ -20,7 +20,7 @@ const cleanup_time = 60s
 // Makes machine-readable answer sheets from the description of an exam.
 data Options {
   exam: cli.File,       // the exam's description, in JSON
-  students: cli.File?,  // the student numbers, one on each line
+  students: cli.File?,  // the students, one on each line, as in 103 or 103,C
   samples: Size = 3,    // how many randomly filled samples to make
   out: cli.File,        // the folder to make, which must be new or empty
 }
@@ -38,11 +38,12 @@ table Exit   | code: u8 {
 data Failure { exit: Exit, message: Text }
 
 // These claims are what the proofs in sheet.stet require.
-type Job { exam: Exam, layout: Layout, students: List<Text>, random_samples: Size }
+type Job { exam: Exam, layout: Layout, students: List<Student>, random_samples: Size }
   claim @layout.is_of(@exam)
   claim every number in 1..=@layout.page_count() { @layout.can_number(number) }
-  claim every number in @students {
-    number.size == @exam.student_digits and every byte in number.bytes { byte is '0'..='9' }
+  claim every student in @students {
+    student.number.size == @exam.student_digits
+      and every byte in student.number.bytes { byte is '0'..='9' }
   }
 
 fn Job.summary(self) -> Text {
@@ -77,9 +78,10 @@ fn add_pages_and_reading(edit tree: TreeWriter, layout: Layout, sheet: Sheet) {
 fn add_job(edit tree: TreeWriter, job: Job) {
   // The random samples keep off all of the job's students' numbers, and no others.
   claim before samples.guessed(_, _, avoided) {
-    (every number in job.students { avoided.has(number.bytes) }) and every number in avoided {
-      any student in job.students { student.bytes == number }
-    }
+    (every student in job.students { avoided.has(student.number.bytes) })
+      and every number in avoided {
+        any student in job.students { student.number.bytes == number }
+      }
   }
 
   tree.add_file("map.json", add => add(bubble_map.encode(job.exam.title, job.layout)))
@@ -87,12 +89,15 @@ fn add_job(edit tree: TreeWriter, job: Job) {
     add_pages_and_reading(edit tree, job.layout, Sheet.key(job.exam, key))
   }
 
-  for number in job.students { add_pages(edit tree, job.layout, Sheet.for_student(number)) }
+  for student in job.students { add_pages(edit tree, job.layout, Sheet.for_student(student)) }
+  if not job.exam.sets.is_empty() and not job.students.is_empty() {
+    tree.add_file("sets.csv", add => add(roster.encode(job.students)))
+  }
 
   add_pages_and_reading(edit tree, job.layout, samples.blank())
   add_pages_and_reading(edit tree, job.layout, samples.full(job.exam))
 
-  listed = Set.of(job.students.map(number => copy number.bytes))
+  listed = Set.of(job.students.map(student => copy student.number.bytes))
   for number in 1..=job.random_samples {
     add_pages_and_reading(edit tree, job.layout, samples.guessed(job.exam, number, listed))
   }
@@ -120,9 +125,11 @@ fn plan(options: Options) -> Job {
   text = read_input(options.exam)
   described = exam.read(text) catch e { fail refused(options.exam, e.reason) }
   layout = Layout(described) catch e { fail refused(options.exam, e.reason) }
-  students: List<Text> = if options.students is some(file) {
+  students: List<Student> = if options.students is some(file) {
     listed = read_input(file)
-    roster.read(listed, described.student_digits) catch e { fail refused(file, e.reason) }
+    roster.read(listed, described.student_digits, described.sets) catch e {
+      fail refused(file, e.reason)
+    }
   } else {
     []
   }

@@ -267,6 +267,43 @@ test "a fault in a set's answers stops the job, even if nobody gets that set" wi
   })
 }
 
+const seating = "105\n101\n103 , A\n\n171\n102\n104\n"
+
+fn sets_filled_in(path: Str) -> Text {
+  filled_in(path).filter(id => id.contains("-set-choice-")).map(id => id.last_bytes(1)).join("")
+}
+
+test "each student's sheet has the set that sets.csv gives, which reprints it" with scenarios {
+  with_tool(() => {
+    write_file("quiz.json", quiz_in_sets)
+    write_file("class.txt", seating)
+    for options in ["--students class.txt --out o", "--students o/sets.csv --out again"] {
+      expect run_command("quiz.json {options}")
+        == CommandResult { stdout: "5 questions on 1 page, in 3 sets, for 6 students\n" }
+    }
+
+    handout = "105,A\n101,B\n103,A\n171,B\n102,C\n104,A\n"
+    expect read_file("o/sets.csv") == handout and read_file("again/sets.csv") == handout
+    for line in handout.lines() {
+      (number, set) = (line.first_bytes(3), line.last_bytes(1))
+      page = "sheets/{number}-p1.svg"
+      expect sets_filled_in("o/{page}") == set
+      expect byline_of("o/{page}") == "Student {number} · Set {set} · Page 1 of 1"
+      expect read_file("again/{page}") == read_file("o/{page}")
+    }
+  })
+}
+
+test "a student in an unknown set stops the job" with scenarios {
+  with_tool(() => {
+    write_file("quiz.json", quiz_in_sets)
+    write_file("class.txt", "101,A\n102,D\n")
+    expect run_command("quiz.json --students class.txt --out o")
+      == stopped(1, `class.txt: line 2: "D" isn't one of the sets A, B, C`)
+    expect read_file("o/map.json") is none
+  })
+}
+
 test "a title can't add markup to a sheet" with scenarios {
   with_tool(() => {
     write_file("exam.json", example_with("Physics", "<i>&"))

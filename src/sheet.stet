@@ -5,6 +5,7 @@ import ./block { Block, Bubble }
 import ./exam { Exam, SetName }
 import ./layout { Layout }
 import ./question { Filling, Group }
+import ./roster { Student }
 
 pub data Sheet {
   name: Text,  // How the names of its files begin.
@@ -14,8 +15,10 @@ pub data Sheet {
   answers: List<Filling>? = none,
 }
 
-pub fn Sheet.for_student(number: Str) -> Sheet {
-  Sheet { name: "sheets/{number}", byline: "Student {number}", student: one_each(number) }
+pub fn Sheet.for_student(student: Student) -> Sheet {
+  number = student.number
+  sets: List<SetName> = if student.set is some(set) { [set] } else { [] }
+  Sheet { name: "sheets/{number}", byline: "Student {number}", student: one_each(number), sets }
 }
 
 // A key has no student number, so it can't be taken for anyone's sheet.
@@ -45,10 +48,12 @@ pub fn is_filled(bubble: Bubble, filling: Filling) -> Bool {
 
 // On any page, a student's sheet has the bubble for each digit of that number filled, and no
 // answer.
-pub proof fn only_the_number_is_filled(number: Str, shown: Block, bubble: Bubble, page: Int) {
+pub proof fn only_the_number_is_filled(student: Student, shown: Block, bubble: Bubble, page: Int) {
+  spec number = student.number
+
   require bubble.group < shown.groups.size
 
-  claim if Sheet.for_student(number) returns sheet
+  claim if Sheet.for_student(student) returns sheet
       and sheet.filling_of(shown, page) returns filling {
     if shown.field == :student and shown.groups.size == number.size {
       is_filled(bubble, filling) == (bubble.symbol == number[bubble.group])
@@ -75,13 +80,19 @@ proof fn digit_has_a_bubble(group: Group, digit: u8) {
   prove group.symbols[digit - '0'] == digit
 }
 
-pub proof fn the_whole_student_number_is_shown(exam: Exam, layout: Layout, number: Str, page: Int) {
+pub proof fn the_whole_student_number_is_shown(
+  exam: Exam,
+  layout: Layout,
+  student: Student,
+  page: Int,
+) {
+  spec number = student.number
   spec shown = layout.template.student
 
   require layout.is_of(exam), number.size == exam.student_digits
   require every digit in number.bytes { digit is '0'..='9' }
 
-  claim if Sheet.for_student(number) returns sheet
+  claim if Sheet.for_student(student) returns sheet
       and sheet.filling_of(shown, page) returns filling {
     every at, digit in number.bytes { shows(shown, filling, at, [digit]) }
   }
