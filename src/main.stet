@@ -94,7 +94,7 @@ fn add_job(edit tree: TreeWriter, job: Job) {
     tree.add_file("sets.csv", add => add(roster.encode(job.students)))
   }
 
-  add_pages_and_reading(edit tree, job.layout, samples.blank())
+  add_pages_and_reading(edit tree, job.layout, samples.blank(job.exam))
   add_pages_and_reading(edit tree, job.layout, samples.full(job.exam))
 
   listed = Set.of(job.students.map(student => copy student.number.bytes))

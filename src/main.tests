@@ -269,8 +269,9 @@ test "a fault in a set's answers stops the job, even if nobody gets that set" wi
 
 const seating = "105\n101\n103 , A\n\n171\n102\n104\n"
 
-fn sets_filled_in(path: Str) -> Text {
-  filled_in(path).filter(id => id.contains("-set-choice-")).map(id => id.last_bytes(1)).join("")
+// Returns the filled values of the fields whose names begin this way.
+fn values_in(path: Str, field: Str) -> Text {
+  filled_in(path).filter(id => id.contains("-{field}")).map(id => id.last_bytes(1)).join("")
 }
 
 test "each student's sheet has the set that sets.csv gives, which reprints it" with scenarios {
@@ -287,7 +288,7 @@ test "each student's sheet has the set that sets.csv gives, which reprints it" w
     for line in handout.lines() {
       (number, set) = (line.first_bytes(3), line.last_bytes(1))
       page = "sheets/{number}-p1.svg"
-      expect sets_filled_in("o/{page}") == set
+      expect values_in("o/{page}", "set") == set
       expect byline_of("o/{page}") == "Student {number} · Set {set} · Page 1 of 1"
       expect read_file("again/{page}") == read_file("o/{page}")
     }
@@ -301,6 +302,28 @@ test "a student in an unknown set stops the job" with scenarios {
     expect run_command("quiz.json --students class.txt --out o")
       == stopped(1, `class.txt: line 2: "D" isn't one of the sets A, B, C`)
     expect read_file("o/map.json") is none
+  })
+}
+
+test "the blank sample has no set, the full one has all, and a random one has one" with scenarios {
+  with_tool(() => {
+    write_file("quiz.json", quiz_in_sets)
+    write_file("class.txt", seating)
+    expect run_command("quiz.json --students class.txt --out o").exit_code == 0
+    expected: List<(Str, Text, Str, Str)> = [
+      ("blank", "", "", "Fill in your number and set"),
+      ("full", "0123456789".repeat(3), "ABC", "SAMPLE full"),
+      ("random1", "755", "A", "SAMPLE random1 · Set A"),
+      ("random2", "172", "B", "SAMPLE random2 · Set B"),
+      ("random3", "662", "C", "SAMPLE random3 · Set C"),
+    ]
+
+    for (name, number, sets, byline) in expected {
+      page = "o/samples/{name}-p1.svg"
+      expect ["student", "set", "exam"].map(field => values_in(page, field))
+        == [number, sets, "0214"]
+      expect byline_of(page) == "{byline} · Page 1 of 1"
+    }
   })
 }
 

@@ -1,30 +1,38 @@
 // Filled sheets for testing a scanner.
 import random { Rng }
 import ./answer { one_each }
-import ./exam { Exam }
+import ./exam { Exam, SetName }
 import ./layout { Layout }
 import ./question { Filling, Group, digit_groups }
 import ./sheet { Sheet, is_filled }
 import ./unlisted { is_number }
 
-fn sample(name: Str, exam: Exam, student: Filling?, choose: fn(Group) -> List<u8>) -> Sheet {
+fn sample(
+  name: Str,
+  exam: Exam,
+  student: Filling?,
+  sets: [SetName],
+  choose: fn(Group) -> List<u8>,
+) -> Sheet {
   Sheet {
     name: "samples/{name}",
     byline: "SAMPLE {name}",
     student,
+    sets,
     answers: exam.questions.map(asked => asked.shape.groups().map(group => choose(group))),
   }
 }
 
 // This one also serves as a spare, for a student who isn't on the list.
-pub fn blank() -> Sheet {
-  Sheet { name: "samples/blank", byline: "Fill in your number" }
+pub fn blank(exam: Exam) -> Sheet {
+  byline = if exam.sets.is_empty() { "Fill in your number" } else { "Fill in your number and set" }
+  Sheet { name: "samples/blank", byline }
 }
 
-// Every bubble is filled, so a scanner that misses any one of them is found out.
+// Every bubble that a student could fill is filled, so a scanner that misses one is found out.
 pub fn full(exam: Exam) -> Sheet {
   student = digit_groups("digit", exam.student_digits).map(group => group.symbols)
-  sample("full", exam, student, group => group.symbols)
+  sample("full", exam, student, exam.sets, group => group.symbols)
 }
 
 fn pick(edit rng: Rng, group: Group) -> u8 { group.symbols[rng.below(group.symbols.size)] }
@@ -57,7 +65,9 @@ pub fn guessed(exam: Exam, number: Size, listed: Set<List<u8>>) -> Sheet {
   var rng = random.new(u64(number))
   drawn = digit_groups("digit", exam.student_digits).map(group => pick(edit rng, group))
   student = unlisted.first_from(drawn, listed).map(digits => one_each(digits))
-  sample("random{number}", exam, student, group => guess(edit rng, group))
+  var sets = List<SetName>()
+  if not exam.sets.is_empty() { sets.push(exam.sets[(number - 1).floor_mod(exam.sets.size)]) }
+  sample("random{number}", exam, student, sets, group => guess(edit rng, group))
 }
 
 // On any page, a listed student's number has a digit whose bubble the sample leaves empty.

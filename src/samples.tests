@@ -1,4 +1,4 @@
-import ./fixtures { example }
+import ./fixtures { example, quiz_in_sets }
 
 test "the full sample fills every bubble of each question" {
   answers = full(exam.read(example)).answers else panic("it has answers")
@@ -25,4 +25,10 @@ test "listing a sample's number changes that number, and nothing else" (number: 
   after = guessed(described, number, Set.of([drawn]))
   expect after.student is some(student) and student != before.student
   expect Sheet { ..after, student: before.student } == before
+}
+
+test "random samples take the sets in turn, going round" {
+  described = exam.read(quiz_in_sets.replace(`["A", "B", "C"]`, `["C", "A", "B"]`))
+  expect List.filled_by(5, at => guessed(described, at + 1, Set()).sets.join(""))
+    == ["C", "A", "B", "C", "A"]
 }
