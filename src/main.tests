@@ -327,6 +327,78 @@ test "the blank sample has no set, the full one has all, and a random one has on
   })
 }
 
+// A section of single-choice questions. `choose` takes the positions of a set and of a question.
+fn section_in_sets(title: Str, count: Size, sets: [Str], choose: fn(Int, Int) -> Str) -> Text {
+  var answers = Map<Text, List<Text>>()
+  for key, set in sets {
+    answers[set] = List.filled_by(count, at => "{choose(key, at)}")
+  }
+
+  """
+    \{"title": "{title}", "questions": [
+      \{"count": {count}, {four_options}, "answers": {json.encode(answers)}}]}
+    """
+}
+
+fn exam_of(members: Str, sections: [Text]) -> Text {
+  """
+    \{{members}, "sections": [{sections.join(", ")}],
+     "scanner": \{"bubble_mm": 3.6, "clearance_mm": 1.2, "margin_mm": 10, "mark_mm": 5}}
+    """
+}
+
+test "180 questions stay on one page, with a code and four sets" with scenarios {
+  subjects = ["Physics", "Chemistry", "Botany", "Zoology"]
+  sections = List.filled_by(
+    4,
+    subject => section_in_sets(
+      subjects[subject],
+      45,
+      ["P", "Q", "R", "S"],
+      (key, at) => ["A", "B", "C", "D"][(subject + key + at) % 4],
+    ),
+  )
+  members = `"title": "NEET Practice Test 14", "code": "2714", "sets": ["P", "Q", "R", "S"], `
+    + `"paper": "A4", "student_digits": 8`
+
+  with_tool(() => {
+    write_file("quiz.json", exam_of(members, sections))
+    write_file("class.txt", numbers_between(27_000_001, 27_000_005, digits: 8))
+    expect run_command("quiz.json --students class.txt --out o")
+      == CommandResult { stdout: "180 questions on 1 page, in 4 sets, for 5 students\n" }
+    expect List.filled_by(5, at => values_in("o/sheets/2700000{at + 1}-p1.svg", "set"))
+      == ["P", "Q", "R", "S", "P"]
+
+    map = json.parse(read_file("o/map.json") else panic("there's a map"))
+    expect map.at("bubbles").items().count() == 854
+  })
+}
+
+test "the set is on every page, and needs no code" with scenarios {
+  section = section_in_sets("Physics", 120, ["W", "X"], (key, _) => ["D", "A"][key])
+  members = `"title": "Quiz", "sets": ["X", "W"], "paper": "A5", "student_digits": 3`
+  with_tool(() => {
+    write_file("quiz.json", exam_of(members, [section]))
+    write_file("class.txt", "001\n002\n003\n")
+    expect run_command("quiz.json --students class.txt --out o")
+      == CommandResult { stdout: "120 questions on 2 pages, in 2 sets, for 3 students\n" }
+    expect read_file("o/map.json") is some(map) and not map.contains(`"exam"`)
+
+    for at, set in ["X", "W", "X"] {
+      for page in 1..=2 {
+        expect values_in("o/sheets/00{at + 1}-p{page}.svg", "set") == set
+        expect values_in("o/samples/random{at + 1}-p{page}.svg", "set") == set
+      }
+    }
+
+    for (set, answer) in [("X", "A"), ("W", "D")] {
+      pages = [1, 2].map(page => "o/key-{set}-p{page}.svg")
+      expect pages.all(page => values_in(page, "set") == set)
+      expect pages.map(page => values_in(page, "q")).join("") == answer.repeat(120)
+    }
+  })
+}
+
 test "a title can't add markup to a sheet" with scenarios {
   with_tool(() => {
     write_file("exam.json", example_with("Physics", "<i>&"))

@@ -38,3 +38,12 @@ exam A5 4 '{"type": "single", "count": 1, "options": 2, "answers": ["A"]}' > sho
 seq -w 1 9999 > students.txt
 "$PROGRAM" short.json --students students.txt --samples 200 --out crowded
 test "$(cat crowded/samples/random*.json | grep -c 'student-digit.-0')" -eq $((200 * 4))
+
+# The longest code and the most sets, for a whole center.
+lists=$(printf '"%s": ["A"],' A B C D E F G H)
+exam A5 4 '{"type": "single", "count": 1, "options": 2, "answers": {'"${lists%,}"'}}' |
+  sed 's/"paper"/"code": "999999", "sets": ["A", "B", "C", "D", "E", "F", "G", "H"], &/' > sets.json
+seq -w 1 2000 > students.txt
+"$PROGRAM" sets.json --students students.txt --out sets
+test "$(grep -c ',H$' sets/sets.csv)" -eq 250
+test "$(cat sets/sheets/* | grep -c 'set-choice-H.*black')" -eq 250

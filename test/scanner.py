@@ -10,9 +10,11 @@ import random
 import shutil
 import subprocess
 from collections import Counter, defaultdict
+from copy import deepcopy
 from decimal import Decimal
-from itertools import combinations
+from itertools import combinations, cycle
 from pathlib import Path
+from string import ascii_uppercase
 
 from printer import print_page
 from student import read_page
@@ -20,12 +22,6 @@ from student import read_page
 JOB = Path("job")
 TITLES = ["Physics", "भौतिकी & <रसायन>", "W" * 40, "Organic and Inorganic Chemistry, Part Two", "a\x01\nb"]
 PAPERS = {"A3": "297x420", "A4": "210x297", "A5": "148x210", "Letter": "215.9x279.4", "Legal": "215.9x355.6"}
-BYLINES = {
-    "key": "ANSWER KEY",
-    "samples/blank": "Fill in your number",
-    "samples/full": "SAMPLE full",
-    "samples/random1": "SAMPLE random1",
-}
 rng = random.Random(1)
 
 
@@ -33,7 +29,7 @@ def some_of(letters):
     return "".join(sorted(rng.sample(letters, rng.randint(1, len(letters)))))
 
 
-def random_run():
+def random_run(sets):
     kind = rng.choice(["single", "multiple", "matching", "numeric"])
     options, rows = rng.randint(2, 8), rng.randint(1, 6)
     digits, decimals = rng.randint(1, 5), rng.randint(0, 3)
@@ -51,11 +47,17 @@ def random_run():
         ),
     }[kind]
     count = rng.randint(1, 6)
-    return {"type": kind, "count": count, **fields, "answers": [answer() for _ in range(count)]}
+    lists = {letter: [answer() for _ in range(count)] for letter in sorted(sets) or [""]}
+    return {"type": kind, "count": count, **fields, "answers": lists if sets else lists[""]}
 
 
-def random_exam():
+def random_sets():
+    return rng.sample(ascii_uppercase, rng.randint(2, 8))
+
+
+def random_exam(sets=()):
     return {
+        **({"sets": sets} if sets else {}),
         "title": rng.choice(TITLES),
         "paper": f"{rng.randint(800, 3000) / 10}x{rng.randint(1200, 4200) / 10}",
         "scanner": {
@@ -66,7 +68,7 @@ def random_exam():
         },
         "student_digits": rng.randint(1, 10),
         "sections": [
-            {"title": rng.choice(TITLES), "questions": [random_run() for _ in range(rng.randint(1, 4))]}
+            {"title": rng.choice(TITLES), "questions": [random_run(sets) for _ in range(rng.randint(1, 4))]}
             for _ in range(rng.randint(1, 3))
         ],
     }
@@ -152,8 +154,13 @@ def check_marks(ink, exam, bubble_map):
     assert (seen_at(turned(marks["orientation"])), seen_at(turned(marks["blank"]))) == ("white", "black")
 
 
-def scan(name, byline, exam, bubble_map):
-    """Returns the map's entries for the bubbles that are black, finding them by position."""
+def scan(name, byline, exam, bubble_map, letters=""):
+    """Returns the map's entries for the bubbles that are black, finding them by position.
+
+    Every page has to have just the sets in `letters` filled.
+    """
+    if len(letters) == 1:
+        byline += f" · Set {letters}"
     filled = []
     paths = sorted(JOB.glob(f"{name}-p*.svg"))
     assert len(paths) == bubble_map["pages"]
@@ -167,13 +174,14 @@ def scan(name, byline, exam, bubble_map):
         check_colors(ink)
         check_marks(ink, exam, bubble_map)
         read_page(ink, exam, bubble_map, page, byline)
-        if name == "key":
+        if name.startswith("key"):
             check_clearances(ink, exam)
 
         black = {circle.center for circle in circles if circle.fill == "black"}
         on_page = [entry for entry in entries if (entry["x"], entry["y"]) in black]
         assert int(values_of("page", on_page)) == page
         assert values_of("exam", on_page) == exam.get("code", "")
+        assert values_of("set", on_page) == letters
         filled += on_page
 
     return filled
@@ -210,7 +218,7 @@ def check_questions_are_whole(bubble_map, count):
 
 
 def tags_of(exam):
-    return [field for member, field in [("code", "exam")] if member in exam]
+    return [field for member, field in [("code", "exam"), ("sets", "set")] if member in exam]
 
 
 def check_tags(exam, bubble_map):
@@ -236,11 +244,31 @@ def check_samples(name, filled, bubble_map, runs):
         assert chosen == {"samples/blank": [], "samples/full": fillable}[name]
         return
 
-    kinds = [run["type"] for run in runs for _ in run["answers"]]
+    kinds = [run["type"] for run in runs for _ in range(run["count"])]
     take_several = {f"q{at + 1}" for at, kind in enumerate(kinds) if kind in ["multiple", "matching"]}
     counts = Counter((entry["id"].rpartition("-")[0], entry["field"]) for entry in chosen)
     assert counts.keys() == {(entry["id"].rpartition("-")[0], entry["field"]) for entry in fillable}
     assert all(count == 1 or field in take_several for (_, field), count in counts.items())
+
+
+def keys_and_samples(exam):
+    """Returns each one's byline, and the sets that it has filled."""
+    sets = "".join(exam.get("sets", []))
+    keys = {f"key-{letter}": ("ANSWER KEY", letter) for letter in sets} or {"key": ("ANSWER KEY", "")}
+    return {
+        **keys,
+        "samples/blank": ("Fill in your number and set" if sets else "Fill in your number", ""),
+        "samples/full": ("SAMPLE full", sets),
+        "samples/random1": ("SAMPLE random1", sets[:1]),
+    }
+
+
+def answers_of(runs, letter):
+    return [
+        Decimal(answer) if run["type"] == "numeric" else answer
+        for run in runs
+        for answer in (run["answers"][letter] if letter else run["answers"])
+    ]
 
 
 def check_job(exam, students):
@@ -252,13 +280,14 @@ def check_job(exam, students):
     assert len({entry["id"] for entry in bubble_map["bubbles"]}) == len(bubble_map["bubbles"])
 
     runs = [run for section in exam["sections"] for run in section["questions"]]
-    answers = [Decimal(answer) if run["type"] == "numeric" else answer for run in runs for answer in run["answers"]]
-    check_questions_are_whole(bubble_map, len(answers))
+    check_questions_are_whole(bubble_map, sum(run["count"] for run in runs))
     check_tags(exam, bubble_map)
-    for name, byline in BYLINES.items():
-        filled = scan(name, byline, exam, bubble_map)
+    sheets = keys_and_samples(exam)
+    for name, (byline, letters) in sheets.items():
+        filled = scan(name, byline, exam, bubble_map, letters)
         assert [entry["id"] for entry in filled] == json.loads((JOB / f"{name}.json").read_bytes())["filled"]
-        if name == "key":
+        if name.startswith("key"):
+            answers = answers_of(runs, letters)
             assert [read_answer(f"q{at + 1}", filled) for at in range(len(answers))] == answers
             assert values_of("student", filled) == ""
         else:
@@ -267,12 +296,17 @@ def check_job(exam, students):
             number = values_of("student", filled)[: exam["student_digits"]]
             assert number not in students and values_of("student", filled) == number * bubble_map["pages"]
 
+    handout = dict(zip(students, exam.get("sets", [])))
+    assert (JOB / "sets.csv").exists() == ("sets" in exam)
+    if handout:
+        assert (JOB / "sets.csv").read_text() == "".join(f"{student},{handout[student]}\n" for student in students)
+
     for student in students:
-        filled = scan(f"sheets/{student}", f"Student {student}", exam, bubble_map)
+        filled = scan(f"sheets/{student}", f"Student {student}", exam, bubble_map, handout.get(student, ""))
         assert values_of("student", filled) == student * bubble_map["pages"]
         assert {entry["field"] for entry in filled} == {"student", "page", *tags_of(exam)}
 
-    assert len(list(JOB.rglob("*.svg"))) == (len(BYLINES) + len(students)) * bubble_map["pages"]
+    assert len(list(JOB.rglob("*.svg"))) == (len(sheets) + len(students)) * bubble_map["pages"]
     return bubble_map["pages"]
 
 
@@ -309,8 +343,8 @@ def make_files(exam, students):
 
     bubble_map = json.loads(files["map.json"])
     readings = {}
-    for name in ["random1", "random2", "random3"]:
-        filled = scan(f"samples/{name}", f"SAMPLE {name}", exam, bubble_map)
+    for name, letter in zip(["random1", "random2", "random3"], cycle(exam.get("sets", [""]))):
+        filled = scan(f"samples/{name}", f"SAMPLE {name}", exam, bubble_map, letter)
         assert [entry["id"] for entry in filled] == json.loads(files[f"samples/{name}.json"])["filled"]
         on_pages = [[entry for entry in filled if entry["page"] == at + 1] for at in range(bubble_map["pages"])]
         (number,) = {values_of("student", entries) for entries in on_pages}
@@ -346,6 +380,37 @@ def try_listing_samples(exam):
     shutil.rmtree(JOB)
 
 
+def in_eight_sets(exam):
+    exam = {**deepcopy(exam), "code": "090807", "sets": list("ZYXWDCBA")}
+    for section in exam["sections"]:
+        for run in section["questions"]:
+            run["answers"] = {letter: rng.sample(run["answers"], run["count"]) for letter in exam["sets"]}
+    return exam
+
+
+def try_adding_sets(exam):
+    """The random samples keep their numbers and answers, and lines of sets.csv reprint their sheets."""
+
+    def guesses(readings):
+        return [
+            (number, [entry["id"].partition("-")[2] for entry in filled if entry["field"].startswith("q")])
+            for number, filled in readings.values()
+        ]
+
+    students = ["0000003", "0000001", "0000002"]
+    _, plain_readings = make_files(exam, students)
+    exam = in_eight_sets(exam)
+    files, readings = make_files(exam, students)
+    assert guesses(readings) == guesses(plain_readings)
+
+    lines = files["sets.csv"].decode().splitlines()
+    assert make_files(exam, lines) == (files, readings)
+    reprinted, _ = make_files(exam, lines[2:])
+    pages = [path for path in files if path.startswith("sheets/0000002")]
+    assert pages and all(reprinted[path] == files[path] for path in pages)
+    shutil.rmtree(JOB)
+
+
 def main():
     # Some of the papers are too small on purpose, but most have room.
     made = sum(try_job(random_exam()) > 0 for _ in range(80))
@@ -365,9 +430,16 @@ def main():
     for paper, digits in [("A5", 2), ("A4", 20)]:
         try_listing_samples({**example, "paper": paper, "student_digits": digits})
 
-    for tagged in [with_code]:
-        made = sum(try_job(tagged(random_exam())) > 0 for _ in range(12))
+    for has_code, has_sets in [(True, False), (False, True), (True, True)]:
+        exams = (random_exam(random_sets() if has_sets else ()) for _ in range(12))
+        made = sum(try_job(with_code(exam) if has_code else exam) > 0 for exam in exams)
         assert made >= 8, made
+
+    # The code and the set fit beside the student's number, then only the set does, and then neither.
+    for paper in ["A5", "115x297", "100x297"]:
+        assert try_job(in_eight_sets({**example, "paper": paper})) > 0
+
+    try_adding_sets({**example, "paper": "A5"})
 
 
 main()

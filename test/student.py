@@ -42,6 +42,7 @@ def fields_of(exam, pages):
         "student": ("No.", digit_lines("digit", exam["student_digits"]), []),
         "page": ("Page", digit_lines("digit", len(str(pages))), []),
         "exam": ("Exam", digit_lines("digit", len(exam.get("code", ""))), []),
+        "set": ("Set", [("choice", "".join(exam.get("sets", [])))], []),
     }
     number = 0
     for section in exam["sections"]:
@@ -50,7 +51,7 @@ def fields_of(exam, pages):
             if run["type"] != kind:
                 kind = run["type"]
                 headings.append(HOW_TO_ANSWER[kind])
-            for _ in run["answers"]:
+            for _ in range(run["count"]):
                 number += 1
                 fields[f"q{number}"] = (str(number), lines_of(run), headings)
                 headings = []
