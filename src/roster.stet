@@ -6,14 +6,29 @@ import ./refusal { Refusal }
 // A student has a set just if the exam has sets.
 pub data Student { number: Text, set: SetName? = none }
 
-// Whether the numbers are just those on the lines that aren't blank.
-spec fn are_listed(students: [Student], lines: [Str]) -> Bool {
-  (every line in lines {
-    line.trim().is_empty() or any student in students { student.number == line.cut(',').0.trim() }
-  })
-    and every student in students {
-      any line in lines { student.number == line.cut(',').0.trim() }
-    }
+// Whether it's this set's turn, for a student whose line names none.
+spec fn is_next(set: SetName, previous: SetName?, sets: [SetName]) -> Bool {
+  before = previous else return sets.first() == set
+  any at, name in sets { name == before and set == sets[(at + 1) % sets.size] }
+}
+
+spec fn Student.is_on(self, line: Str, previous: SetName?, sets: [SetName]) -> Bool {
+  (number, named) = line.cut(',')
+  if @number != number.trim() { return false }
+  set = @set else return named is none
+  if named is some(name) { set == name.trim() } else { is_next(set, previous, sets) }
+}
+
+pub spec fn is_among(set: SetName?, sets: [SetName]) -> Bool {
+  if set is some(name) { sets.has(name) } else { sets.is_empty() }
+}
+
+// Whether the students are just those on the lines that aren't blank, in order.
+spec fn are_listed(students: [Student], lines: [Str], sets: [SetName]) -> Bool {
+  written = lines.filter(line => not line.trim().is_empty())
+  students.size == written.size and every at, student in students {
+    student.is_on(written[at], students.get(at - 1)?.set, sets)
+  }
 }
 
 fn set_after(previous: SetName?, sets: [SetName]) -> SetName? {
@@ -24,6 +39,12 @@ fn set_after(previous: SetName?, sets: [SetName]) -> SetName? {
 // A short number isn't padded with zeros, since a dropped digit would then give a valid sheet with
 // the wrong number.
 fn read_line(line: Str, digits: Size, sets: [SetName], previous: SetName?) -> Student {
+  proved require previous is none or is_among(previous, sets)
+
+  claim if succeeds {
+    result.is_on(line, previous, sets) and is_among(result.set, sets)
+  }
+
   (first, rest) = if sets.is_empty() { (line, none) } else { line.cut(',') }
   number = first.trim()
   if number.size != digits or not number.bytes.all(byte => byte.is_digit()) {
@@ -40,8 +61,12 @@ fn read_line(line: Str, digits: Size, sets: [SetName], previous: SetName?) -> St
 pub fn read(text: Str, digits: Size, sets: [SetName]) -> List<Student> {
   spec lines = text.trim_prefix("\u{feff}").lines()
 
-  // Nobody is left out or added, and no number is changed.
-  claim if succeeds { are_listed(result, lines) }
+  // Nobody is left out, added or moved, no number is changed, and each student has the right set.
+  claim if succeeds { are_listed(result, lines, sets) }
+  claim if succeeds {
+    every student in result { is_among(student.set, sets) }
+  }
+
   claim if succeeds {
     every student in result {
       student.number.size == digits and student.number.bytes.all(byte => '0' <= byte <= '9')
@@ -56,7 +81,10 @@ pub fn read(text: Str, digits: Size, sets: [SetName]) -> List<Student> {
 
   var students = List<Student>(), line_of = Map<Text, Int>()
   for at, line in text.trim_prefix("\u{feff}").lines() {
-    invariant are_listed(students, lines[..at])
+    invariant are_listed(students, lines[..at], sets)
+    invariant every student in students {
+      is_among(student.set, sets) and line_of.has(student.number)
+    }
 
     if line.trim().is_empty() { continue }
     student = read_line(line, digits, sets, students.last()?.set) catch e {
