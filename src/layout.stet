@@ -6,7 +6,7 @@ import ./label { Label }
 import ./packing { Slot, Space, precedes, run_left_to_right }
 import ./question { Shape, are_digits }
 import ./refusal { Refusal }
-import ./template { Template }
+import ./template { Template, are_tags_of }
 
 // A question's block, below any headings that introduce it. They're placed as one, so a heading is
 // never left at the foot of a column.
@@ -98,6 +98,7 @@ pub spec fn Layout.is_of(self, exam: Exam) -> Bool {
   @template.paper == exam.paper
     and @template.scanner == exam.scanner
     and are_digits(@template.student.groups, exam.student_digits)
+    and are_tags_of(@template.tags, exam)
     and @questions.size == exam.questions.size
     and every at, question in exam.questions {
       @questions[at].block.field == :question(question.number)
@@ -109,6 +110,7 @@ pub spec fn Layout.is_of(self, exam: Exam) -> Bool {
 fn arrange(exam: Exam, template: Template) -> Layout {
   require template.paper == exam.paper, template.scanner == exam.scanner
   proved require are_digits(template.student.groups, exam.student_digits)
+  proved require are_tags_of(template.tags, exam)
 
   claim if succeeds { result.is_of(exam) }
 

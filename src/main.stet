@@ -45,6 +45,7 @@ type Job { exam: Exam, layout: Layout, students: List<Student>, random_samples: 
     student.number.size == @exam.student_digits
       and every byte in student.number.bytes { byte is '0'..='9' }
   }
+  claim every student in @students { roster.is_among(student.set, @exam.sets) }
 
 fn Job.summary(self) -> Text {
   questions = @exam.questions.size.with_noun("question", "questions")
@@ -84,6 +85,10 @@ fn add_job(edit tree: TreeWriter, job: Job) {
       }
   }
 
+  // The sheets and sets.csv are made from the same students, so they agree on each one's set.
+  claim before Sheet.for_student(seated) { job.students.has(seated) }
+  claim before roster.encode(seated) { seated == job.students }
+
   tree.add_file("map.json", add => add(bubble_map.encode(job.exam.title, job.layout)))
   for key in 0..job.exam.key_count() {
     add_pages_and_reading(edit tree, job.layout, Sheet.key(job.exam, key))
@@ -120,7 +125,9 @@ fn save(out: cli.File, job: Job) {
 fn plan(options: Options) -> Job {
   // The job has just the exam and the students that were accepted, so no refusal is passed over.
   claim if succeeds { exam.read returned result.exam }
-  claim if succeeds and options.students is not none { roster.read returned result.students }
+  claim if succeeds and options.students is not none {
+    roster.read(sets: result.exam.sets) returned result.students
+  }
 
   text = read_input(options.exam)
   described = exam.read(text) catch e { fail refused(options.exam, e.reason) }

@@ -103,8 +103,15 @@ pub fn read(text: Str, digits: Size, sets: [SetName]) -> List<Student> {
   students
 }
 
+spec fn Student.csv_line(self) -> [u8] {
+  set = @set else return []
+  @number.bytes + [','] + set.bytes + ['\n']
+}
+
 // Writes sets.csv. Each line names its set, so any of them can be read back without the others.
 pub fn encode(students: [Student]) -> Text {
+  claim result == students.flat_map(student => student.csv_line())
+
   var text = ""
   for student in students {
     set = student.set else panic("the exam has sets")

@@ -2,7 +2,7 @@
 import json { Json }
 import ./answer { one_each }
 import ./block { Block, Bubble }
-import ./exam { Exam, SetName }
+import ./exam { Code, Exam, SetName }
 import ./layout { Layout }
 import ./question { Filling, Group }
 import ./roster { Student }
@@ -114,6 +114,58 @@ pub proof fn the_whole_page_number_is_shown(layout: Layout, sheet: Sheet, page: 
 
   prove every at, digit in number { shown.groups[at].symbols.has(digit) } by {
     digit_has_a_bubble(shown.groups[at], digit)
+  }
+}
+
+// This holds for any sheet at all, so for the keys and samples too.
+pub proof fn the_whole_code_is_shown(
+  exam: Exam,
+  layout: Layout,
+  code: Code,
+  sheet: Sheet,
+  page: Int,
+) {
+  require layout.is_of(exam), exam.code == code
+
+  spec shown = layout.template.tags[0]
+
+  claim layout.blocks_on(page).has(shown) and shown.field is :exam(_)
+  claim if sheet.filling_of(shown, page) returns filling {
+    filling.size == code.size
+      and every at, digit in code.bytes { shows(shown, filling, at, [digit]) }
+  }
+
+  prove every at, digit in code.bytes { shown.groups[at].symbols.has(digit) } by {
+    digit_has_a_bubble(shown.groups[at], digit)
+  }
+}
+
+pub proof fn just_the_students_set_is_shown(
+  exam: Exam,
+  layout: Layout,
+  student: Student,
+  page: Int,
+) {
+  require layout.is_of(exam), not exam.sets.is_empty(), roster.is_among(student.set, exam.sets)
+
+  spec shown = layout.template.tags[layout.template.tags.size - 1]
+
+  claim layout.blocks_on(page).has(shown) and shown.field == :set
+  claim if Sheet.for_student(student) returns sheet
+      and sheet.filling_of(shown, page) returns filling {
+    student.set is some(set) and shows(shown, filling, 0, set)
+  }
+}
+
+// The next proof shows that the same sheet has this set's answers.
+pub proof fn just_the_keys_set_is_shown(exam: Exam, layout: Layout, key: Size, page: Int) {
+  require layout.is_of(exam), key < exam.sets.size
+
+  spec shown = layout.template.tags[layout.template.tags.size - 1]
+
+  claim layout.blocks_on(page).has(shown) and shown.field == :set
+  claim if Sheet.key(exam, key) returns sheet and sheet.filling_of(shown, page) returns filling {
+    shows(shown, filling, 0, exam.sets[key])
   }
 }
 

@@ -2,7 +2,7 @@
 // the tags, which say which key marks the page.
 import json { Json }
 import ./block { Block }
-import ./exam { Exam }
+import ./exam { Exam, SetName }
 import ./geometry { Paper, Point, Rect, Scanner, all_apart, are_apart, encloses }
 import ./label { Label }
 import ./question { Group, are_digits, digit_groups }
@@ -144,6 +144,22 @@ fn check_room(parts: [Rect], area: Rect, gap: Int) {
   }
 }
 
+// Whether there's a tag for the exam's code, if it has one, and then for its sets, and no other.
+pub spec fn are_tags_of(tags: [Block], exam: Exam) -> Bool {
+  set_at = if exam.code is none { 0 } else { 1 }
+  tags.size == set_at + (if exam.sets.is_empty() { 0 } else { 1 })
+    and (if exam.code is some(code) { is_for_code(tags[0], code) } else { true })
+    and (exam.sets.is_empty() or is_for_sets(tags[set_at], exam.sets))
+}
+
+spec fn is_for_code(tag: Block, code: Text) -> Bool {
+  tag.field is :exam(held) and held == code and are_digits(tag.groups, code.size)
+}
+
+spec fn is_for_sets(tag: Block, sets: [SetName]) -> Bool {
+  tag.field == :set and tag.groups.size == 1 and tag.groups[0].symbols == sets.map(name => name[0])
+}
+
 pub fn Template.new(exam: Exam, page_digits: Size) -> Template {
   claim if succeeds {
     result.paper == exam.paper and result.scanner == exam.scanner
@@ -151,6 +167,7 @@ pub fn Template.new(exam: Exam, page_digits: Size) -> Template {
 
   claim if succeeds { are_digits(result.student.groups, exam.student_digits) }
   claim if succeeds { are_digits(result.page_number.groups, page_digits) }
+  claim if succeeds { are_tags_of(result.tags, exam) }
 
   (paper, scanner) = (exam.paper, exam.scanner)
   printable = Rect {
@@ -213,6 +230,12 @@ fn place_tags(
   area: Rect,
   scanner: Scanner,
 ) -> List<Block> {
+  claim if succeeds {
+    result.size == shaped.size and every at, tag in result {
+      tag.field == shaped[at].field and tag.groups == shaped[at].groups
+    }
+  }
+
   space = scanner.diameter() + scanner.gap()
   beside = Point { x: student.right() + space, y: student.top }
   below = Point { x: student.left, y: student.bottom() + space }
