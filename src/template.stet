@@ -207,6 +207,8 @@ fn place_page_number(digits: Size, marks: Marks, scanner: Scanner) -> Block {
 }
 
 fn shape_tags(exam: Exam) -> List<Block> {
+  claim are_tags_of(result, exam) and every tag in result { tag.scanner == exam.scanner }
+
   var tags = List<Block>()
   if exam.code is some(code) {
     caption = block.caption("Exam", "Exam", exam.scanner)
@@ -230,6 +232,9 @@ fn place_tags(
   area: Rect,
   scanner: Scanner,
 ) -> List<Block> {
+  proved require every tag in shaped { tag.scanner == scanner }
+
+  claim if succeeds { are_clear(result, parts, area, scanner) }
   claim if succeeds {
     result.size == shaped.size and every at, tag in result {
       tag.field == shaped[at].field and tag.groups == shaped[at].groups
