@@ -81,6 +81,7 @@ pub fn read(text: Str, digits: Size, sets: [SetName]) -> List<Student> {
 
   var students = List<Student>(), line_of = Map<Text, Int>()
   for at, line in text.trim_prefix("\u{feff}").lines() {
+    // The students so far are those of the lines so far, so the last one is the previous seat's.
     invariant are_listed(students, lines[..at], sets)
     invariant every student in students {
       is_among(student.set, sets) and line_of.has(student.number)
