@@ -11,9 +11,10 @@ so it has to be your own, and can't be `.` or a link. It gets:
 
 | File | What it is |
 |-|-|
-| `sheets/NUMBER-p1.svg`, … | Each student's pages. The `--students` file has one number on each line. |
+| `sheets/NUMBER-p1.svg`, … | Each student's pages. The `--students` file has one student on each line. |
 | `map.json` | Where every bubble and alignment mark is. |
-| `key-p1.svg`, … and `key.json` | The completed key, and the ids of its filled bubbles. |
+| `key-p1.svg`, … and `key.json` | The completed key, and the ids of its filled bubbles. With sets, each has its own instead: `key-A-p1.svg`, … and `key-A.json`. |
+| `sets.csv` | With sets and a list, each student's set, as in `103,C`, for handing out booklets. |
 | `samples/` | A blank sheet, a full one and three random ones (`--samples N`), each with the ids that a scanner should read. |
 
 A random sample never carries a number from the `--students` list. If it draws one, it takes the next
@@ -48,6 +49,20 @@ printed, the folder is whole, and the code is 101, or 141 for a closed pipe.
 - Options are lettered from A. A matching question's rows are lettered from A, and its options from P.
 - A number has a sign, `digits` columns before the point, and `decimals` (0 if left out) after it.
 
+## Booklet sets and the exam's code
+
+Two optional members make every page say which key marks it. Use either or both.
+
+- `"code": "0214"` is 1 to 6 digits, filled in on every page of every sheet.
+- `"sets": ["A", "B", "C"]` is 2 to 8 different capitals. Every `answers` then has a list for each set,
+  as in `{"A": ["B", "D"], "B": ["D", "B"], "C": ["A", "C"]}`. All sets share one layout and one map.
+
+List the students in seating order. Each takes the set after the previous student's, going round from
+the first, unless the line names one, as in `103,C`. To reprint sheets, give their lines of sets.csv as
+`--students`. Bare numbers would be dealt their sets afresh.
+
+The blank sample has no set filled, the full one has them all, and the random ones take them in turn.
+
 ## Reading the map
 
 Coordinates are whole hundredths of a millimeter from the paper's top left corner, as in the SVG.
@@ -55,15 +70,16 @@ Each entry in `bubbles` gives a center, and the id of its circle in the SVG:
 
     {"id": "p1-q13-sign-minus", "page": 1, "field": "q13", "group": "sign", "value": "-", "x": 1738, "y": 22900}
 
-The fields `student` and `page`, and the `marks`, are in the same places on every page. Align on the
-four corner marks, and then look at `orientation`. If that's white and `blank` is black, the sheet is
-upside down.
+The code is the field `exam`, with groups `digit1` onward, and the set is `set`, with the group
+`choice`. Those, the fields `student` and `page`, and the `marks` are in the same places on every page.
+Align on the four corner marks, and then look at `orientation`. If that's white and `blank` is black,
+the sheet is upside down.
 
 ## What's proved, and what's tested
 
 The proofs begin at the exam's decoded JSON and the text of the student list. They end at the text
-of map.json, and at the layout and the choice of bubbles that each SVG page is drawn from. They
-don't rule out a crash.
+of map.json and sets.csv, and at the layout and the choice of bubbles that each SVG page is drawn
+from. They don't rule out a crash.
 
 Proved, for every answer: it's accepted just when it's written in the form shown above, and its
 question's bubbles can say all of it. That means every letter of a choice or a match, and a number's
@@ -75,25 +91,30 @@ from where it starts, going round from all nines to all zeros.
 
 Proved, for every job that's accepted:
 - No bubble comes within the clearance of another bubble or a mark, or enters the margin, by the
-  limits that the exam gives.
+  limits that the exam gives. Here and below, that includes the code's and the set's bubbles.
 - The layout has each of the exam's questions once, whole inside one column, with the bubbles that
   its kind needs and no others. They run down each column, then to the right, then overleaf.
-- The bubbles chosen for the key are those of each question's own answer.
+- The bubbles chosen for a key are those of each question's own answer. With sets, every page of a key
+  has just one set chosen, and the answers are those written for that set.
 - map.json has exactly one entry for each bubble in the layout, with its page, coordinates, field and
   value, and no other entries. Its units, paper, page count, radius, clearance and marks are the
   layout's.
 - On a turned sheet the four corner marks land on each other, and no mark, block or header is given
   room where the orientation mark lands.
-- Reading the student list leaves nobody out and changes no number. The numbers are distinct, and
-  have the right count of digits.
+- Reading the student list leaves nobody out, keeps its order and changes no number. The numbers are
+  distinct, and have the right count of digits.
+- With sets, each student gets one of the exam's: the one on their line, or else the next in turn. That
+  set alone is chosen on every page of their sheet, and is the one on their line of sets.csv.
+- If there's a code, every page of every sheet has its bubbles, and just its digits are chosen.
 - On every page, the bubbles chosen for a student's sheet are those of all that number's digits, and
   no answers. On every sheet, those chosen for the page give its whole number.
 - On every page, the bubbles chosen for a random sample's number aren't those of any listed student.
   It has one digit in each column, and goes without a number only if every number is listed.
 - Nothing is written until all the inputs have been accepted.
 
-Checked on every run: that the marks, the header and the two numbers have room on the paper, and
-keep clear of each other and of where the orientation mark lands. The proofs above rely on that.
+Checked on every run: that the marks, the header, the two numbers, the code and the set have room on
+the paper, and keep clear of each other and of where the orientation mark lands. The proofs above rely
+on that.
 
 Only tested:
 - The drawing. test/scanner.py reads back every page of random exams, of the example on each named
@@ -106,8 +127,12 @@ Only tested:
     place, and agrees with the map and the exam
   - that text and boxes keep clear of the marks and of where the orientation mark lands, and on the
     key's pages, of the bubbles
-- That each student and each page gets a file, and that key.json and the samples' lists of ids are
-  right.
+  - that the code and the set stand apart from the questions
+- That each student, key and page gets a file of the right name, that sets.csv is written, and that
+  the keys' and the samples' lists of ids are right.
+- That lines of sets.csv reprint their sheets byte for byte.
+- Which sets the samples have, and that sets and a code leave their numbers and answers alone.
+- That a badly written code or list of sets, or answers for a repeated or unknown set, stop the job.
 - That a random sample's search starts from the number that it drew, that the list changes nothing
   else in the samples, the key or the map, and that the same inputs give the same files.
 - That a title keeps all its letters, at half size or more.
