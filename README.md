@@ -59,7 +59,8 @@ Two optional members make every page say which key marks it. Use either or both.
 
 List the students in seating order. Each takes the set after the previous student's, going round from
 the first, unless the line names one, as in `103,C`. To reprint sheets, give their lines of sets.csv as
-`--students`. Bare numbers would be dealt their sets afresh.
+`--students`. Bare numbers would be dealt their sets afresh. Add `--samples 0`, since a reprint's
+random samples only keep off the numbers that it was given.
 
 The blank sample has no set filled, the full one has them all, and the random ones take them in turn.
 
