@@ -1,7 +1,10 @@
 # Notes
 
 ## Open questions
-None.
+- Should a spare pass over a number that's on the list? The ticket only says to count down from the
+  top, but a second sheet numbered 999 would break rule 6. So for now it does.
+- Should the random samples keep off the spares' numbers? The ticket doesn't say, but it calls a spare
+  a student's sheet like any other, and a sample could be marked as a walk-in's. So for now they do.
 
 ## Rules that must always hold
 1. Every bubble on a sheet has exactly one entry in the map, at the same whole-number coordinates.
@@ -11,8 +14,9 @@ None.
 4. An answer that its bubbles can't express stops the job. It's never rounded or cut to fit.
 5. An upside-down sheet is always distinguishable, whichever bubbles are filled.
 6. Each student's sheet carries that student's number on every page, and no two share a number.
+   A spare counts as a student's sheet.
 7. A job that stops writes nothing, so one exam's sheets never lie beside another's map.
-8. No random sample scans as a student on the list.
+8. No random sample scans as a student on the list, or as a spare.
 9. A sample's list of ids is exactly what its pages show.
 10. The same inputs always give the same files, random samples included.
 11. Every page of a student's sheet scans as the exam's code, if it has one. If it has sets, the page
@@ -20,6 +24,9 @@ None.
 12. A key that scans as a set shows exactly that set's answers.
 13. The bubbles of the code and the set keep every rule that the others do.
 14. Any of sets.csv's lines, given as `--students`, reprint those students' sheets byte for byte.
+15. Every page of a spare scans as the number and set on its line of spares.csv, with the exam's code
+    and no answers.
+16. A job that succeeds makes exactly as many spares as were asked for.
 
 ## Other rules
 - Questions are numbered from 1, straight through the sections.
@@ -45,12 +52,15 @@ None.
 - The code has a row of bubbles for each digit, and the set has one row. Each goes to the right of the
   student's number, or else below it. Paper with room in neither place is refused.
 - Questions stay a bubble's width further from the code and the set than from each other.
-- A random sample draws its student number without looking at the list. If that number is listed, it
-  takes the next higher one that isn't, with as many digits. After all nines comes all zeros. Two
-  samples may end up with the same number.
-- If every possible number is listed, the random samples have no student number, and the job succeeds.
+- Spares take the highest numbers that aren't listed, and there are enough if that many are unlisted.
+  Passing over a listed number doesn't pass over a set.
+- A random sample draws its student number without looking at the list. If a student or a spare has
+  that number, it takes the next higher one that's free, with as many digits. After all nines comes all
+  zeros. Two samples may end up with the same number.
+- If the students and spares have every possible number, the random samples have no student number,
+  and the job succeeds.
 - A random sample's number is the same on every page, in its bubbles, in the boxes above them and in
-  its list of ids. Nothing else in a sample depends on the list.
+  its list of ids. Nothing else in a sample depends on the list or the spares.
 - An empty output folder is replaced, so that a job appears whole. It keeps its permissions, less the
   umask, but loses its group and any access list. So to limit who can read the key, set those on the
   folder above.
