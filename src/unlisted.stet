@@ -1,4 +1,4 @@
-// Finds a student number that nobody on the list has. A number can have 100 digits, so this counts
+// Finds student numbers that nobody on the list has. A number can have 100 digits, so this counts
 // on the digits themselves.
 
 pub spec fn is_number(number: [u8], digits: Int) -> Bool {
@@ -89,4 +89,22 @@ pub fn first_from(start: [u8], listed: Set<List<u8>>) -> List<u8>? {
   }
 
   number
+}
+
+// Nothing comes before all zeros.
+fn previous_number(number: [u8]) -> List<u8>? {
+  last = try number.last()
+  front = number[..number.size - 1]
+  if last == '0' { (try previous_number(front)) + ['9'] } else { front + [last - 1] }
+}
+
+// Returns the `count` highest unlisted numbers, from the top down, or as many as there are.
+pub fn highest(count: Size, digits: Size, listed: Set<List<u8>>) -> List<List<u8>> {
+  var found = List<List<u8>>(), number = List.filled(digits, u8('9'))
+  while found.size < count {
+    if not listed.has(number) { found.push(number) }
+    number = previous_number(number) else return found
+  }
+
+  found
 }

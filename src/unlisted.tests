@@ -37,3 +37,25 @@ test "there's no number when all of them are listed" {
   listed = List.filled_by(1000, at => at.zero_pad(3))
   expect first_text_from(each("000", "171", "999"), listed) is none
 }
+
+fn highest_texts(count: Size, digits: Size, listed: [Text]) -> List<Text> {
+  found = highest(count, digits, Set.of(listed.map(number => copy number.bytes)))
+  found.map(number => number.utf8_lossy())
+}
+
+test "counting down keeps leading zeros, and stops at all zeros" {
+  expect highest_texts(each(1000, 1001), 3, [])
+    == List.filled_by(1000, at => (999 - at).zero_pad(3))
+}
+
+test "counting down passes over just the listed numbers" (count: RunLength, depths: List<Number>) {
+  listed = depths.map(depth => (999 - depth).zero_pad(3))
+  free = List.filled_by(1000, at => at.zero_pad(3)).filter(number => not listed.has(number))
+  expect highest_texts(count, 3, listed) == free.last_items(count).reversed()
+}
+
+test "the longest numbers count down too" {
+  nines = "9".repeat(98)
+  listed = List.filled_by(9, at => "{nines}9{at + 1}")
+  expect highest_texts(2, 100, listed) == ["{nines}90", "{nines}89"]
+}
