@@ -1,6 +1,7 @@
-// bubblesheet EXAM [--students FILE] [--samples N] --out FOLDER
+// bubblesheet EXAM [--students FILE] [--spares N] [--samples N] --out FOLDER
 //
 // This is the only module that touches files. Every input is checked before anything is written.
+import big
 import cli
 import file_trees { TreeWriter }
 import io
@@ -12,6 +13,7 @@ import ./layout { Layout }
 import ./roster { Student }
 import ./samples
 import ./sheet { Sheet }
+import ./spares
 import ./svg
 
 // How long a job has to remove its files after Ctrl-C. There may be thousands, on a slow disk.
@@ -21,12 +23,13 @@ const cleanup_time = 60s
 data Options {
   exam: cli.File,       // the exam's description, in JSON
   students: cli.File?,  // the students, one on each line, as in 103 or 103,C
+  spares: big.Nat?,     // how many numbered sheets to make for walk-ins
   samples: Size = 3,    // how many randomly filled samples to make
   out: cli.File,        // the folder to make, which must be new or empty
 }
 
 Options is cli.Cli {
-  exam as "EXAM", students as "--students FILE", out as "--out FOLDER"
+  exam as "EXAM", students as "--students FILE", spares as "--spares N", out as "--out FOLDER"
 }
 
 table Exit   | code: u8 {
@@ -38,20 +41,31 @@ table Exit   | code: u8 {
 data Failure { exit: Exit, message: Text }
 
 // These claims are what the proofs in sheet.stet require.
-type Job { exam: Exam, layout: Layout, students: List<Student>, random_samples: Size }
+type Job {
+  exam: Exam,
+  layout: Layout,
+  students: List<Student>,
+  spares: List<Student>,
+  random_samples: Size,
+}
   claim @layout.is_of(@exam)
   claim every number in 1..=@layout.page_count() { @layout.can_number(number) }
-  claim every student in @students {
+  claim every student in @students + @spares {
     student.number.size == @exam.student_digits
       and every byte in student.number.bytes { byte is '0'..='9' }
   }
-  claim every student in @students { roster.is_among(student.set, @exam.sets) }
+  claim every student in @students + @spares { roster.is_among(student.set, @exam.sets) }
 
 fn Job.summary(self) -> Text {
   questions = @exam.questions.size.with_noun("question", "questions")
   pages = @layout.page_count().with_noun("page", "pages")
   sets: Text = if @exam.sets.is_empty() { "" } else { ", in {@exam.sets.size} sets" }
-  "{questions} on {pages}{sets}, for {@students.size.with_noun("student", "students")}"
+  var seated = @students.size.with_noun("student", "students")
+  if not @spares.is_empty() {
+    seated.add(" and {@spares.size.with_noun("spare", "spares")}")
+  }
+
+  "{questions} on {pages}{sets}, for {seated}"
 }
 
 fn read_input(file: cli.File) -> Text {
@@ -76,6 +90,24 @@ fn add_pages_and_reading(edit tree: TreeWriter, layout: Layout, sheet: Sheet) {
   tree.add_file("{sheet.name}.json", add => add(sheet.expected_reading(layout)))
 }
 
+fn add_students(edit tree: TreeWriter, job: Job) {
+  // The sheets and sets.csv are made from the same students, so they agree on each one's set.
+  claim before Sheet.for_student(seated) { job.students.has(seated) }
+  claim before roster.encode(seated) { seated == job.students }
+
+  for student in job.students { add_pages(edit tree, job.layout, Sheet.for_student(student)) }
+  if not job.exam.sets.is_empty() and not job.students.is_empty() {
+    tree.add_file("sets.csv", add => add(roster.encode(job.students)))
+  }
+}
+
+fn add_spares(edit tree: TreeWriter, job: Job) {
+  for spare in job.spares { add_pages(edit tree, job.layout, Sheet.for_spare(spare)) }
+  if not job.spares.is_empty() {
+    tree.add_file("spares.csv", add => add(roster.encode(job.spares)))
+  }
+}
+
 fn add_job(edit tree: TreeWriter, job: Job) {
   // The random samples keep off all of the job's students' numbers, and no others.
   claim before samples.guessed(_, _, avoided) {
@@ -85,20 +117,13 @@ fn add_job(edit tree: TreeWriter, job: Job) {
       }
   }
 
-  // The sheets and sets.csv are made from the same students, so they agree on each one's set.
-  claim before Sheet.for_student(seated) { job.students.has(seated) }
-  claim before roster.encode(seated) { seated == job.students }
-
   tree.add_file("map.json", add => add(bubble_map.encode(job.exam.title, job.layout)))
   for key in 0..job.exam.key_count() {
     add_pages_and_reading(edit tree, job.layout, Sheet.key(job.exam, key))
   }
 
-  for student in job.students { add_pages(edit tree, job.layout, Sheet.for_student(student)) }
-  if not job.exam.sets.is_empty() and not job.students.is_empty() {
-    tree.add_file("sets.csv", add => add(roster.encode(job.students)))
-  }
-
+  add_students(edit tree, job)
+  add_spares(edit tree, job)
   add_pages_and_reading(edit tree, job.layout, samples.blank(job.exam))
   add_pages_and_reading(edit tree, job.layout, samples.full(job.exam))
 
@@ -122,6 +147,17 @@ fn save(out: cli.File, job: Job) {
   }
 }
 
+fn too_many_spares(reason: Str) -> Failure {
+  Failure { exit: :refused, message: "--spares: {reason}" }
+}
+
+// A whole number isn't a wrong option, however large it is.
+fn Options.spare_count(self) -> Size {
+  asked = @spares else return 0
+  if asked.to_u64() is some(number) and Size.of(number) is some(count) { return count }
+  fail too_many_spares("there aren't enough numbers, or room, for {asked} spares")
+}
+
 fn plan(options: Options) -> Job {
   // The job has just the exam and the students that were accepted, so no refusal is passed over.
   claim if succeeds { exam.read returned result.exam }
@@ -141,7 +177,12 @@ fn plan(options: Options) -> Job {
     []
   }
 
-  Job { exam: described, layout, students, random_samples: options.samples }
+  count = options.spare_count()
+  walk_ins = spares.seat(count, described.student_digits, described.sets, students) catch e {
+    fail too_many_spares(e.reason)
+  }
+
+  Job { exam: described, layout, students, spares: walk_ins, random_samples: options.samples }
 }
 
 fn run(options: Options) {

@@ -399,6 +399,95 @@ test "the set is on every page, and needs no code" with scenarios {
   })
 }
 
+test "spares count down from the top, and take the sets after the last student's" with scenarios {
+  with_tool(() => {
+    write_file("quiz.json", quiz_in_sets)
+    write_file("class.txt", seating)
+    expect run_command("quiz.json --students class.txt --spares 4 --out o")
+      == CommandResult { stdout: "5 questions on 1 page, in 3 sets, for 6 students and 4 spares\n" }
+    expect read_file("o/spares.csv") == "999,B\n998,C\n997,A\n996,B\n"
+    expect byline_of("o/spares/998-p1.svg") == "Spare 998 · Set C · Page 1 of 1"
+    expect filled_in("o/spares/998-p1.svg").map(id => id.trim_prefix("p1-")).join(" ")
+      == "student-digit1-9 student-digit2-9 student-digit3-8 page-digit1-1 "
+        + "exam-digit1-0 exam-digit2-2 exam-digit3-1 exam-digit4-4 set-choice-C"
+
+    expect run_command("quiz.json --students class.txt --spares 0 --out none")
+      == CommandResult { stdout: "5 questions on 1 page, in 3 sets, for 6 students\n" }
+    expect read_file("none/spares.csv") is none
+    for name in [
+      "map.json", "sets.csv", "key-B-p1.svg", "sheets/104-p1.svg", "samples/blank-p1.svg",
+    ] {
+      expect read_file("none/{name}") is some(text) and read_file("o/{name}") == text
+    }
+  })
+}
+
+test "a spare has its number and set on every page, and no answers" with scenarios {
+  section = section_in_sets("Physics", 120, ["W", "X"], (key, _) => ["D", "A"][key])
+  members = `"title": "Quiz", "sets": ["X", "W"], "paper": "A5", "student_digits": 3`
+  with_tool(() => {
+    write_file("quiz.json", exam_of(members, [section]))
+    write_file("class.txt", "001\n002\n003\n")
+    expect run_command("quiz.json --students class.txt --spares 1 --out o") == CommandResult {
+      stdout: "120 questions on 2 pages, in 2 sets, for 3 students and 1 spare\n",
+    }
+
+    for page in ["o/spares/999-p1.svg", "o/spares/999-p2.svg"] {
+      expect ["student", "set", "q"].map(field => values_in(page, field)) == ["999", "W", ""]
+    }
+  })
+}
+
+test "without sets, spares.csv has just the numbers" with scenarios {
+  with_tool(() => {
+    write_file("quiz.json", with_members(quiz_with_digits("A4", 2, digits: 3), `"code": "7"`))
+    write_file("class.txt", "001\n")
+    expect run_command("quiz.json --students class.txt --spares 2 --out o")
+      == CommandResult { stdout: "2 questions on 1 page, for 1 student and 2 spares\n" }
+    expect read_file("o/spares.csv") == "999\n998\n" and read_file("o/sets.csv") is none
+    expect byline_of("o/spares/999-p1.svg") == "Spare 999 · Page 1 of 1"
+  })
+}
+
+test "with no list, the spares can take every number" with scenarios {
+  with_tool(() => {
+    write_file("quiz.json", quiz_in_sets.replace(`"student_digits": 3`, `"student_digits": 2`))
+    expect run_command("quiz.json --spares 100 --samples 0 --out o") == CommandResult {
+      stdout: "5 questions on 1 page, in 3 sets, for 0 students and 100 spares\n",
+    }
+
+    lines = List.filled_by(100, at => "{(99 - at).zero_pad(2)},{["A", "B", "C"][at % 3]}")
+    expect read_file("o/spares.csv") == lines.join("\n") + "\n" and read_file("o/sets.csv") is none
+    for line in lines {
+      page = "o/spares/{line.first_bytes(2)}-p1.svg"
+      expect "{values_in(page, "student")},{values_in(page, "set")}" == line
+    }
+  })
+}
+
+test "too many spares stop the job" with scenarios {
+  (options, shortage) = each(
+    ("101", "2-digit numbers for 101 spares, with 100 free"),
+    ("99 --students class.txt", "2-digit numbers for 99 spares, with 98 free"),
+    ("99999999999999999999", "numbers, or room, for 99999999999999999999 spares"),
+  )
+  with_tool(() => {
+    write_file("class.txt", "07\n93\n")
+    expect run_command("quiz.json --spares {options} --out o")
+      == stopped(1, "--spares: there aren't enough {shortage}")
+    expect read_file("o/map.json") is none
+  })
+}
+
+test "a count of spares has to be a whole number from 0 up" with scenarios {
+  count = each("two", "-1", "1.5", "1e2")
+  with_tool(() => {
+    outcome = run_command("quiz.json --spares {count} --out o")
+    expect outcome.exit_code == 2 and outcome.stderr.contains("--spares")
+    expect read_file("o/map.json") is none
+  })
+}
+
 test "a title can't add markup to a sheet" with scenarios {
   with_tool(() => {
     write_file("exam.json", example_with("Physics", "<i>&"))
@@ -428,8 +517,12 @@ test "a missing input or option is reported" with scenarios {
 }
 
 test "an option that's given twice stops the job" with scenarios {
-  (option, first, second) =
-    each(("--students", "morning.txt", "evening.txt"), ("--samples", "1", "2"), ("--out", "a", "b"))
+  (option, first, second) = each(
+    ("--students", "morning.txt", "evening.txt"),
+    ("--spares", "1", "1"),
+    ("--samples", "1", "2"),
+    ("--out", "a", "b"),
+  )
   with_tool(() => {
     write_file("morning.txt", "07\n")
     write_file("evening.txt", "93\n")

@@ -31,7 +31,7 @@ spec fn are_listed(students: [Student], lines: [Str], sets: [SetName]) -> Bool {
   }
 }
 
-fn set_after(previous: SetName?, sets: [SetName]) -> SetName? {
+pub fn set_after(previous: SetName?, sets: [SetName]) -> SetName? {
   at = sets.find_where(set => set == previous) else return sets.first()
   sets.get(at + 1) else sets.first()
 }
@@ -104,19 +104,24 @@ pub fn read(text: Str, digits: Size, sets: [SetName]) -> List<Student> {
   students
 }
 
+pub fn numbers_of(students: [Student]) -> Set<List<u8>> {
+  Set.of(students.map(student => copy student.number.bytes))
+}
+
 spec fn Student.csv_line(self) -> [u8] {
-  set = @set else return []
+  set = @set else return @number.bytes + ['\n']
   @number.bytes + [','] + set.bytes + ['\n']
 }
 
-// Writes sets.csv. Each line names its set, so any of them can be read back without the others.
+// Writes sets.csv or spares.csv. A line names any set, so it can be read back without the others.
 pub fn encode(students: [Student]) -> Text {
   claim result == students.flat_map(student => student.csv_line())
 
   var text = ""
   for student in students {
-    set = student.set else panic("the exam has sets")
-    text.add("{student.number},{set}\n")
+    text.add(student.number)
+    if student.set is some(set) { text.add(",{set}") }
+    text.add("\n")
   }
 
   text

@@ -23,7 +23,7 @@ fn sample(
   }
 }
 
-// This one also serves as a spare, for a student who isn't on the list.
+// This one also serves a student who isn't on the list, if there's no numbered spare left.
 pub fn blank(exam: Exam) -> Sheet {
   byline = if exam.sets.is_empty() { "Fill in your number" } else { "Fill in your number and set" }
   Sheet { name: "samples/blank", byline }

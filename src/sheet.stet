@@ -21,6 +21,14 @@ pub fn Sheet.for_student(student: Student) -> Sheet {
   Sheet { name: "sheets/{number}", byline: "Student {number}", student: one_each(number), sets }
 }
 
+pub fn Sheet.for_spare(spare: Student) -> Sheet {
+  Sheet {
+    ..Sheet.for_student(spare),
+    name: "spares/{spare.number}",
+    byline: "Spare {spare.number}",
+  }
+}
+
 // A key has no student number, so it can't be taken for anyone's sheet.
 pub fn Sheet.key(exam: Exam, key: Size) -> Sheet {
   require key < exam.key_count()
