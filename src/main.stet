@@ -109,11 +109,11 @@ fn add_spares(edit tree: TreeWriter, job: Job) {
 }
 
 fn add_job(edit tree: TreeWriter, job: Job) {
-  // The random samples keep off all of the job's students' numbers, and no others.
+  // The random samples keep off all of the job's students' and spares' numbers, and no others.
   claim before samples.guessed(_, _, avoided) {
-    (every student in job.students { avoided.has(student.number.bytes) })
+    (every student in job.students + job.spares { avoided.has(student.number.bytes) })
       and every number in avoided {
-        any student in job.students { student.number.bytes == number }
+        any student in job.students + job.spares { student.number.bytes == number }
       }
   }
 
@@ -127,9 +127,9 @@ fn add_job(edit tree: TreeWriter, job: Job) {
   add_pages_and_reading(edit tree, job.layout, samples.blank(job.exam))
   add_pages_and_reading(edit tree, job.layout, samples.full(job.exam))
 
-  listed = Set.of(job.students.map(student => copy student.number.bytes))
+  taken = roster.numbers_of(job.students + job.spares)
   for number in 1..=job.random_samples {
-    add_pages_and_reading(edit tree, job.layout, samples.guessed(job.exam, number, listed))
+    add_pages_and_reading(edit tree, job.layout, samples.guessed(job.exam, number, taken))
   }
 }
 

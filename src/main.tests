@@ -465,6 +465,19 @@ test "with no list, the spares can take every number" with scenarios {
   })
 }
 
+// The samples draw 75, 17 and 66.
+test "a random sample keeps off the spares' numbers, or goes without one" with scenarios {
+  (count, numbers) = each((23, ["75", "17", "66"]), (24, ["01", "17", "66"]), (98, ["", "", ""]))
+  with_tool(() => {
+    write_file("class.txt", "99\n00\n")
+    expect run_command("quiz.json --students class.txt --spares {count} --out o").exit_code == 0
+    expect read_file("o/spares/99-p1.svg") is none
+    for at, number in numbers {
+      expect values_in("o/samples/random{at + 1}-p1.svg", "student") == number
+    }
+  })
+}
+
 test "too many spares stop the job" with scenarios {
   (options, shortage) = each(
     ("101", "2-digit numbers for 101 spares, with 100 free"),
