@@ -47,3 +47,9 @@ seq -w 1 2000 > students.txt
 "$PROGRAM" sets.json --students students.txt --out sets
 test "$(grep -c ',H$' sets/sets.csv)" -eq 250
 test "$(cat sets/sheets/* | grep -c 'set-choice-H.*black')" -eq 250
+
+# The spares count past a long list, and take every number that's left.
+seq 1000 9999 > students.txt
+"$PROGRAM" sets.json --students students.txt --spares 1000 --out spares
+test "$(ls spares/spares | wc -l)" -eq 1000
+test "$(sed -n '1p;$p' spares/spares.csv | tr '\n' ' ')" = '0999,A 0000,H '

@@ -332,12 +332,12 @@ def try_job(exam):
     return pages
 
 
-def make_files(exam, students):
+def make_files(exam, students, options=""):
     """Makes the job afresh, and returns each file's bytes and what a scanner reads from each random sample."""
     shutil.rmtree(JOB, ignore_errors=True)
     Path("exam.json").write_text(json.dumps(exam))
     Path("students.txt").write_text("\n".join(students))
-    arguments = "exam.json --out job" + (" --students students.txt" if students else "")
+    arguments = f"exam.json {options} --out job" + (" --students students.txt" if students else "")
     subprocess.run([os.environ["PROGRAM"], *arguments.split()], capture_output=True, check=True)
     files = {str(path.relative_to(JOB)): path.read_bytes() for path in JOB.rglob("*") if path.is_file()}
 
@@ -411,6 +411,38 @@ def try_adding_sets(exam):
     shutil.rmtree(JOB)
 
 
+def try_spares(exam, students, count):
+    """Every page of a spare scans as its line of spares.csv, and no other sheet has that number."""
+    plain_files, plain_readings = make_files(exam, students)
+    assert make_files(exam, students, "--spares 0") == (plain_files, plain_readings)
+    assert not (JOB / "spares").exists()
+
+    files, readings = make_files(exam, students, f"--spares {count}")
+    digits, sets = exam["student_digits"], exam.get("sets", [""])
+    highest = [f"{10**digits - 1 - at:0{digits}}" for at in range(count + len(students))]
+    numbers = [number for number in highest if number not in students][:count]
+    handout = {number: sets[seat % len(sets)] for seat, number in enumerate(numbers, len(students))}
+    lines = [f"{number},{letter}\n" if letter else f"{number}\n" for number, letter in handout.items()]
+    assert files["spares.csv"].decode() == "".join(lines)
+
+    bubble_map = json.loads(files["map.json"])
+    assert len(list((JOB / "spares").iterdir())) == count * bubble_map["pages"]
+    for number, letter in handout.items():
+        filled = scan(f"spares/{number}", f"Spare {number}", exam, bubble_map, letter)
+        assert values_of("student", filled) == number * bubble_map["pages"]
+        assert {entry["field"] for entry in filled} == {"student", "page", *tags_of(exam)}
+
+    moved = []
+    for name, (plain_number, answers) in plain_readings.items():
+        assert readings[name][0] not in students + numbers and readings[name][1] == answers
+        if plain_number in numbers:
+            moved.append(f"samples/{name}")
+
+    assert {path for path in files if not path.startswith("spares")} == plain_files.keys()
+    assert all(files[path] == plain_files[path] for path in plain_files if not path.startswith(tuple(moved)))
+    shutil.rmtree(JOB)
+
+
 def main():
     # Some of the papers are too small on purpose, but most have room.
     made = sum(try_job(random_exam()) > 0 for _ in range(80))
@@ -440,6 +472,11 @@ def main():
         assert try_job(in_eight_sets({**example, "paper": paper})) > 0
 
     try_adding_sets({**example, "paper": "A5"})
+
+    # The spares pass over listed numbers, then have no list, and then take every number that's left.
+    try_spares(in_eight_sets({**example, "paper": "A5"}), ["9999997", "0000001", "9999999"], 9)
+    try_spares({**example, "student_digits": 20}, [], 2)
+    try_spares({**example, "student_digits": 1}, ["0", "8"], 8)
 
 
 main()
