@@ -6,8 +6,9 @@ pub spec fn is_number(number: [u8], digits: Int) -> Bool {
 }
 
 // How many numbers there are with this many digits.
-spec fn number_count(digits: Int) -> Int {
+pub spec fn number_count(digits: Int) -> Int {
   claim result >= 1
+  claim if digits >= 0 { result == 10.power(digits) }
 
   if digits <= 0 { 1 } else { 10 * number_count(digits - 1) }
 }
@@ -93,15 +94,86 @@ pub fn first_from(start: [u8], listed: Set<List<u8>>) -> List<u8>? {
 
 // Nothing comes before all zeros.
 fn previous_number(number: [u8]) -> List<u8>? {
+  spec value = value_of_digits(number, 10)
+
+  proved require is_number(number, number.size)
+
+  claim if result is some(lower) {
+    is_number(lower, number.size) and value_of_digits(lower, 10) == value - 1
+  } else {
+    value == 0
+  }
+
   last = try number.last()
   front = number[..number.size - 1]
   if last == '0' { (try previous_number(front)) + ['9'] } else { front + [last - 1] }
 }
 
+proof fn nines_are_highest(number: [u8]) {
+  require every digit in number { digit == '9' }
+
+  claim value_of_digits(number, 10) == number_count(number.size) - 1
+
+  if number.size > 0 { nines_are_highest(number[..number.size - 1]) }
+}
+
+pub spec fn is_above(a: [u8], b: [u8]) -> Bool { value_of_digits(a, 10) > value_of_digits(b, 10) }
+
 // Returns the `count` highest unlisted numbers, from the top down, or as many as there are.
 pub fn highest(count: Size, digits: Size, listed: Set<List<u8>>) -> List<List<u8>> {
+  claim terminates
+  claim result.size <= count
+  claim if count + listed.size <= number_count(digits) { result.size == count }
+  claim every chosen in result { is_number(chosen, digits) and not listed.has(chosen) }
+  claim every j in 0..result.size {
+    every i in 0..j { is_above(result[i], result[j]) }
+  }
+
+  // No unlisted number is passed over.
+  claim every other: List<u8> {
+    if is_number(other, digits) and not listed.has(other) {
+      result.has(other) or every chosen in result { is_above(chosen, other) }
+    }
+  }
+
   var found = List<List<u8>>(), number = List.filled(digits, u8('9'))
+  proof nines_are_highest(number)
+  prove every other: List<u8> {
+    if is_number(other, digits) { not is_above(other, number) }
+  } by {
+    value_is_in_range(other)
+  }
+
   while found.size < count {
+    invariant is_number(number, digits) and found.size <= count
+    invariant every chosen in found {
+      is_number(chosen, digits) and not listed.has(chosen) and is_above(chosen, number)
+    }
+
+    invariant every j in 0..found.size {
+      every i in 0..j { is_above(found[i], found[j]) }
+    }
+
+    invariant every other: List<u8> {
+      if is_number(other, digits) and is_above(other, number) {
+        listed.has(other) or found.has(other)
+      }
+    }
+
+    // Each number above this one was either found or listed.
+    invariant found.size + listed.keys().count(other => is_above(other, number))
+      >= number_count(digits) - 1 - value_of_digits(number, 10)
+
+    decreases value_of_digits(number, 10)
+
+    prove every other: List<u8> {
+      if is_number(other, digits) {
+        other == number or is_above(other, number) or is_above(number, other)
+      }
+    } by {
+      value_gives_the_digits(number, other)
+    }
+
     if not listed.has(number) { found.push(number) }
     number = previous_number(number) else return found
   }
