@@ -40,7 +40,7 @@ table Exit   | code: u8 {
 
 data Failure { exit: Exit, message: Text }
 
-// These claims are what the proofs in sheet.stet require.
+// No two sheets share a number. The other claims are what the proofs in sheet.stet require.
 type Job {
   exam: Exam,
   layout: Layout,
@@ -48,6 +48,7 @@ type Job {
   spares: List<Student>,
   random_samples: Size,
 }
+  claim (@students + @spares).all_distinct(student => student.number)
   claim @layout.is_of(@exam)
   claim every number in 1..=@layout.page_count() { @layout.can_number(number) }
   claim every student in @students + @spares {
@@ -102,6 +103,10 @@ fn add_students(edit tree: TreeWriter, job: Job) {
 }
 
 fn add_spares(edit tree: TreeWriter, job: Job) {
+  // The sheets and spares.csv are made from the same spares.
+  claim before Sheet.for_spare(seated) { job.spares.has(seated) }
+  claim before roster.encode(seated) { seated == job.spares }
+
   for spare in job.spares { add_pages(edit tree, job.layout, Sheet.for_spare(spare)) }
   if not job.spares.is_empty() {
     tree.add_file("spares.csv", add => add(roster.encode(job.spares)))
@@ -163,6 +168,19 @@ fn plan(options: Options) -> Job {
   claim if succeeds { exam.read returned result.exam }
   claim if succeeds and options.students is not none {
     roster.read(sets: result.exam.sets) returned result.students
+  }
+
+  // It has as many spares as were asked for, and they sit behind those students.
+  claim if succeeds {
+    if options.spares is some(asked) {
+      asked.to_u64() == u64(result.spares.size)
+    } else {
+      result.spares.is_empty()
+    }
+  }
+
+  claim if succeeds {
+    spares.seat(sets: result.exam.sets, students: result.students) returned result.spares
   }
 
   text = read_input(options.exam)

@@ -7,7 +7,7 @@ import ./refusal { Refusal }
 pub data Student { number: Text, set: SetName? = none }
 
 // Whether it's this set's turn, for a student whose line names none.
-spec fn is_next(set: SetName, previous: SetName?, sets: [SetName]) -> Bool {
+pub spec fn is_next(set: SetName, previous: SetName?, sets: [SetName]) -> Bool {
   before = previous else return sets.first() == set
   any at, name in sets { name == before and set == sets[(at + 1) % sets.size] }
 }
@@ -32,6 +32,11 @@ spec fn are_listed(students: [Student], lines: [Str], sets: [SetName]) -> Bool {
 }
 
 pub fn set_after(previous: SetName?, sets: [SetName]) -> SetName? {
+  claim is_among(result, sets)
+  claim if result is some(set) and (previous is none or is_among(previous, sets)) {
+    is_next(set, previous, sets)
+  }
+
   at = sets.find_where(set => set == previous) else return sets.first()
   sets.get(at + 1) else sets.first()
 }

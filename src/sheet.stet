@@ -165,6 +165,16 @@ pub proof fn just_the_students_set_is_shown(
   }
 }
 
+// So all that's proved above of a student's number, set and answers holds for a spare's too.
+pub proof fn a_spare_is_filled_as_a_students_sheet(spare: Student, shown: Block, page: Int) {
+  claim if Sheet.for_spare(spare) returns sheet
+      and sheet.filling_of(shown, page) returns filling
+      and Sheet.for_student(spare) returns usual
+      and usual.filling_of(shown, page) returns usual_filling {
+    filling == usual_filling
+  }
+}
+
 // The next proof shows that the same sheet has this set's answers.
 pub proof fn just_the_keys_set_is_shown(exam: Exam, layout: Layout, key: Size, page: Int) {
   require layout.is_of(exam), key < exam.sets.size
