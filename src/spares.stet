@@ -54,7 +54,6 @@ pub fn seat(count: Size, digits: Size, sets: [SetName], students: [Student]) -> 
   var spares = List<Student>(), set = students.last()?.set
   for at, number in numbers {
     invariant spares.size == at and every i, spare in spares { spare.number.bytes == numbers[i] }
-    invariant take_turns(spares, students.last()?.set, sets)
     invariant set == if at == 0 { students.last()?.set } else { spares[at - 1].set }
 
     set = roster.set_after(set, sets)

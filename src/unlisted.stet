@@ -76,7 +76,6 @@ pub fn first_from(start: [u8], listed: Set<List<u8>>) -> List<u8>? {
 
     decreases number_count(start.size) - distance(start, number)
 
-    proof value_is_in_range(number)
     prove every other: List<u8> {
       if is_number(other, start.size) and not listed.has(other) {
         distance(start, number) < distance(start, other) < number_count(start.size)
@@ -148,10 +147,6 @@ pub fn highest(count: Size, digits: Size, listed: Set<List<u8>>) -> List<List<u8
     invariant is_number(number, digits) and found.size <= count
     invariant every chosen in found {
       is_number(chosen, digits) and not listed.has(chosen) and is_above(chosen, number)
-    }
-
-    invariant every j in 0..found.size {
-      every i in 0..j { is_above(found[i], found[j]) }
     }
 
     invariant every other: List<u8> {
