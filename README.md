@@ -15,14 +15,15 @@ so it has to be your own, and can't be `.` or a link. It gets:
 | `map.json` | Where every bubble and alignment mark is. |
 | `key-p1.svg`, … and `key.json` | The completed key, and the ids of its filled bubbles. With sets, each has its own instead: `key-A-p1.svg`, … and `key-A.json`. |
 | `sets.csv` | With sets and a list, each student's set, as in `103,C`, for handing out booklets. |
+| `spares/NUMBER-p1.svg`, … and `spares.csv` | With `--spares N`, numbered sheets for walk-ins, and the invigilator's list of them, as in `999,B`, or `999` without sets. |
 | `samples/` | A blank sheet, a full one and three random ones (`--samples N`), each with the ids that a scanner should read. |
 
-A random sample never carries a number from the `--students` list. If it draws one, it takes the next
-that isn't listed, or has no number if they all are. So make the samples with the exam's whole list.
+A random sample never carries a number from the `--students` list, or a spare's. If it draws one, it
+takes the next that's free, or has no number if none is. So make the samples with the exam's whole list.
 
-Print at 100%. The exit code is 1 for a mistake in the exam or the list of students, 2 for a wrong
-option or an unreadable file, and 3 if the folder can't be made. If only the closing summary can't be
-printed, the folder is whole, and the code is 101, or 141 for a closed pipe.
+Print at 100%. The exit code is 1 for a mistake in the exam or the list of students, or for too many
+spares, 2 for a wrong option or an unreadable file, and 3 if the folder can't be made. If only the
+closing summary can't be printed, the folder is whole, and the code is 101, or 141 for a closed pipe.
 
 ## Describing an exam
 
@@ -64,6 +65,15 @@ random samples only keep off the numbers that it was given.
 
 The blank sample has no set filled, the full one has them all, and the random ones take them in turn.
 
+## Spares for walk-ins
+
+`--spares N` makes N sheets with temporary numbers, with or without a list. The numbers count down from
+all nines, passing over any that are listed. With sets, the spares carry on in turn after the list's
+last student, or from the first set. If fewer than N numbers are free, the job stops.
+
+A job only knows the numbers that it's given, so make the spares with the exam's whole list. For a
+second pile, add the first pile's spares.csv to the end of the list, or its numbers will be used again.
+
 ## Reading the map
 
 Coordinates are whole hundredths of a millimeter from the paper's top left corner, as in the SVG.
@@ -79,8 +89,8 @@ the sheet is upside down.
 ## What's proved, and what's tested
 
 The proofs begin at the exam's decoded JSON and the text of the student list. They end at the text
-of map.json and sets.csv, and at the layout and the choice of bubbles that each SVG page is drawn
-from. They don't rule out a crash.
+of map.json, sets.csv and spares.csv, and at the layout and the choice of bubbles that each SVG page
+is drawn from. They don't rule out a crash.
 
 Proved, for every answer: it's accepted just when it's written in the form shown above, and its
 question's bubbles can say all of it. That means every letter of a choice or a match, and a number's
@@ -88,7 +98,8 @@ sign and every digit in its place. Only zeros that don't change the value are ad
 zero is keyed as positive.
 
 Proved, for every list of students: the search for an unlisted number ends, and finds the first one
-from where it starts, going round from all nines to all zeros.
+from where it starts, going round from all nines to all zeros. Any count of spares up to 2^56 is
+refused just when fewer numbers than that are unlisted.
 
 Proved, for every job that's accepted:
 - No bubble comes within the clearance of another bubble or a mark, or enters the margin, by the
@@ -109,8 +120,13 @@ Proved, for every job that's accepted:
 - If there's a code, every page of every sheet has its bubbles, and just its digits are chosen.
 - On every page, the bubbles chosen for a student's sheet are those of all that number's digits, and
   no answers. On every sheet, those chosen for the page give its whole number.
-- On every page, the bubbles chosen for a random sample's number aren't those of any listed student.
-  It has one digit in each column, and goes without a number only if every number is listed.
+- The job has just as many spares as were asked for. They have the highest unlisted numbers, from the
+  top down, so none shares a number with a student or another spare. With sets, each has the next in
+  turn after the list's last student.
+- On every page, the bubbles chosen for a spare are those that a student with its number and set would
+  get, so they have the code and no answers. That number and set are on its line of spares.csv.
+- On every page, the bubbles chosen for a random sample's number aren't those of any listed student or
+  spare. It has one digit in each column, and goes without a number only if every number is taken.
 - Nothing is written until all the inputs have been accepted.
 
 Checked on every run: that the marks, the header, the two numbers, the code and the set have room on
@@ -120,8 +136,8 @@ on that.
 Only tested:
 - The drawing. test/scanner.py reads back every page of random exams, of the example on each named
   paper, and of exams of up to 101 pages. It checks:
-  - that the circles are where the map says, and that the key, each student's sheet and the samples
-    read as they should
+  - that the circles are where the map says, and that the key, each student's sheet, the spares
+    and the samples read as they should
   - that marks and filled bubbles are black, empty bubbles are red outlines, and the page can be
     told from its turned self
   - that each symbol, question number, row letter, box, decimal point, heading and byline is in its
@@ -129,8 +145,10 @@ Only tested:
   - that text and boxes keep clear of the marks and of where the orientation mark lands, and on the
     key's pages, of the bubbles
   - that the code and the set stand apart from the questions
-- That each student, key and page gets a file of the right name, that sets.csv is written, and that
-  the keys' and the samples' lists of ids are right.
+- That each student, spare, key and page gets a file of the right name, that sets.csv and spares.csv
+  are written, and that the keys' and the samples' lists of ids are right.
+- That spares change no other file, except a random sample whose number they take, that `--spares 0`
+  changes nothing, and that a count that's badly written or over 2^56 stops the job.
 - That lines of sets.csv reprint their sheets byte for byte.
 - Which sets the samples have, and that sets and a code leave their numbers and answers alone.
 - That a badly written code or list of sets, or answers for a repeated or unknown set, stop the job.
