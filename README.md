@@ -88,18 +88,21 @@ the sheet is upside down.
 
 ## What's proved, and what's tested
 
-The proofs begin at the exam's decoded JSON and the text of the student list. They end at the text
-of map.json, sets.csv and spares.csv, and at the layout and the choice of bubbles that each SVG page
-is drawn from. They don't rule out a crash.
+The proofs start from the exam, once its JSON is decoded, and from the text of the student list. They
+cover where the bubbles go (the layout), which of them are chosen to be filled, and the text of
+map.json, sets.csv and spares.csv. Drawing the pages and writing every file are only tested. The proofs
+don't rule out a crash, or running out of memory or disk.
 
 Proved, for every answer: it's accepted just when it's written in the form shown above, and its
 question's bubbles can say all of it. That means every letter of a choice or a match, and a number's
 sign and every digit in its place. Only zeros that don't change the value are added or dropped, and
 zero is keyed as positive.
 
-Proved, for every list of students: the search for an unlisted number ends, and finds the first one
-from where it starts, going round from all nines to all zeros. Any count of spares up to 2^56 is
-refused just when fewer numbers than that are unlisted.
+Proved, for every list of students:
+- Asking for more spares than there are unlisted numbers stops the job. That a count which fits is
+  accepted is only tested.
+- The search for a random sample's number ends, and finds the first free one from where it starts,
+  going round from all nines to all zeros.
 
 Proved, for every job that's accepted:
 - No bubble comes within the clearance of another bubble or a mark, or enters the margin, by the
@@ -111,27 +114,27 @@ Proved, for every job that's accepted:
 - map.json has exactly one entry for each bubble in the layout, with its page, coordinates, field and
   value, and no other entries. Its units, paper, page count, radius, clearance and marks are the
   layout's.
-- On a turned sheet the four corner marks land on each other, and no mark, block or header is given
-  room where the orientation mark lands.
+- On an upside-down sheet the four corner marks land on each other, and the orientation mark lands
+  where the layout has nothing.
 - Reading the student list leaves nobody out, keeps its order and changes no number. The numbers are
   distinct, and have the right count of digits.
 - With sets, each student gets one of the exam's: the one on their line, or else the next in turn. That
   set alone is chosen on every page of their sheet, and is the one on their line of sets.csv.
 - If there's a code, every page of every sheet has its bubbles, and just its digits are chosen.
-- On every page, the bubbles chosen for a student's sheet are those of all that number's digits, and
-  no answers. On every sheet, those chosen for the page give its whole number.
-- The job has just as many spares as were asked for. They have the highest unlisted numbers, from the
-  top down, so none shares a number with a student or another spare. With sets, each has the next in
-  turn after the list's last student.
+- Every page of a student's sheet has that student's whole number chosen, and no answers.
+- Every page of every sheet has its own page number chosen.
+- Just as many spare numbers are picked as were asked for. They're the highest unlisted ones, from the
+  top down, so none belongs to a student on this job's list or to another of this job's spares. With
+  sets, the spares take them in turn after the list's last student, or from the first if there's no list.
 - On every page, the bubbles chosen for a spare are those that a student with its number and set would
   get, so they have the code and no answers. That number and set are on its line of spares.csv.
-- On every page, the bubbles chosen for a random sample's number aren't those of any listed student or
-  spare. It has one digit in each column, and goes without a number only if every number is taken.
+- No page of a random sample has the number of one of this job's students or spares chosen. The sample
+  has one digit in each column, and goes without a number only if every number is taken.
 - Nothing is written until all the inputs have been accepted.
 
-Checked on every run: that the marks, the header, the two numbers, the code and the set have room on
-the paper, and keep clear of each other and of where the orientation mark lands. The proofs above rely
-on that.
+Checked on every run: that the marks, the header, the student and page numbers, the code and the set
+have room on the paper, and keep clear of each other and of where the orientation mark lands. If they
+don't, the job stops. The proofs above rely on that.
 
 Only tested:
 - The drawing. test/scanner.py reads back every page of random exams, of the example on each named
@@ -145,10 +148,10 @@ Only tested:
   - that text and boxes keep clear of the marks and of where the orientation mark lands, and on the
     key's pages, of the bubbles
   - that the code and the set stand apart from the questions
-- That each student, spare, key and page gets a file of the right name, that sets.csv and spares.csv
-  are written, and that the keys' and the samples' lists of ids are right.
+- That every page of each student's sheet, spare and key gets a file of the right name, that map.json,
+  sets.csv and spares.csv are written, and that the keys' and the samples' lists of ids are right.
 - That spares change no other file, except a random sample whose number they take, that `--spares 0`
-  changes nothing, and that a count that's badly written or over 2^56 stops the job.
+  changes nothing, and that a badly written count of spares stops the job.
 - That lines of sets.csv reprint their sheets byte for byte.
 - Which sets the samples have, and that sets and a code leave their numbers and answers alone.
 - That a badly written code or list of sets, or answers for a repeated or unknown set, stop the job.
