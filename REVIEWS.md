@@ -48,3 +48,49 @@ gets set C, and the spares are `998,B` and `997,C`. None of the four gives a war
 In a scratch copy, every claim was still proved with two slips in src/main.stet: refusing any count of
 spares from 5,000 up, and writing only the first spare's pages. So these are only tested: that the
 command accepts a count that fits, and that every spare gets its files.
+
+## 2027-01-08, at c94361b (a second look: pictures, edited exams and failing disks)
+
+**One small bug, in how a title prints.** No bubble, key, map or list was wrong.
+
+### What was tried
+- Pages as pictures, drawn by librsvg (through Python's ctypes) in DejaVu Sans. The example, a JEE paper,
+  a 200-question paper and a crowded one with 14 mm marks were looked at, and read clearly.
+- 150 random jobs, some on landscape and square paper. From the 130 that were accepted, 752 pages of keys
+  and samples were scanned by their pixels, in red light. Every bubble and mark read as it should, and
+  no text on the keys was clipped.
+- 177 jobs with a failing write, sync, open, mkdir, rename or unlink. The output folder was always whole
+  or absent.
+- Output names that were long, Hindi, not UTF-8 or like an option, and low limits on a file's size and
+  on open files. A group or an access list on the folder above does reach the key, as NOTES.md says.
+- Lengths, papers and counts with extra decimals, exponents or overflowing values. None was rounded.
+  Deeply nested JSON, titles of 400,000 characters, and paper grown 2 mm at a time past a refusal.
+- Running an exam again after changing an answer, its code or a title.
+
+No browser, Arial or Devanagari font was at hand, so a Hindi title still hasn't been seen.
+
+### Bug
+1. **A title with a control character can lose a letter.** This is rare, and doesn't affect marking.
+   - Input: the example's paper and scanner, with 10 to 99 four-option choice questions and no others.
+     One section is titled `"Physics\u000bPaper 1"`. That character is Word's manual line break.
+   - Right answer: the heading shows all of "Physics Paper 1", since README.md says that a title keeps
+     all its letters, or else the job stops. A tab, `\r` or `\f` between the words prints properly.
+   - What happened: exit code 0, and the heading prints as `Physics�Pape`, with `1` below it. The SVG has
+     U+FFFD for the break. It has the `r` too, but in DejaVu Sans that's clipped off.
+
+### For the owner to decide
+These are in addition to the nine above. The first matters more than the bug.
+
+1. **Editing a title can move the answers by exactly one question, with no warning.** Run the example
+   with `"code": "0214"`. Then change the section title `Physics` to `Physics (Paper 1)`, and run it again,
+   as for a reprint. By the first job's map, a new sheet still scans with the right student, page and
+   code. But the new key's questions 1 to 6, B D A C C A, scan as blank, B, D, A, C, C, and 12 of the 39
+   answers are misread. Nothing that a scanner reads says which map a page needs, and README.md doesn't
+   say that titles move bubbles. Changing an answer, or the code's digits, left the map as it was.
+2. **A key can't drop a question, or accept either of two options.** For a single choice, `""` and `"AC"`
+   both stop the job, so such a correction has to be made outside the program.
+3. **Part of a title can vanish in librsvg.** `"Part\u2028One"` prints as `Part`, since the rest falls on
+   a line that's clipped. The Urdu `حصہ اول` isn't drawn at all, but that happens in a bare SVG too, so it
+   isn't this program's doing. Look at one page before printing a pile.
+4. **Exit code 3 can come with a whole folder.** If only the very last sync fails, the folder is there,
+   key included. The message does say "it may or may not have been done".
