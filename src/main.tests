@@ -1,5 +1,5 @@
 // These tests run the real main on a simulated machine.
-import json
+import json { Json }
 import server/scenarios {
   CommandResult, check_all_or_nothing, check_concurrent, read_file, run_command, write_file,
 }
@@ -498,6 +498,54 @@ test "a count of spares has to be a whole number from 0 up" with scenarios {
     outcome = run_command("quiz.json --spares {count} --out o")
     expect outcome.exit_code == 2 and outcome.stderr.contains("--spares")
     expect read_file("o/map.json") is none
+  })
+}
+
+data Place is Json { id: Text, x: Int, y: Int }
+
+fn place_of(id: Str, map: Str) -> (Int, Int) {
+  places = json.parse(map).at("bubbles").decode<List<Place>>()
+  place = places.first_where(place => place.id == id) else panic("it's in the map")
+  (place.x, place.y)
+}
+
+// Returns the lines of a page's titles, from the exam's own on.
+fn titles_in(path: Str) -> List<Text> {
+  drawing = read_file(path) else panic("the page was written")
+  drawing.split_text("<text")
+    .filter(part => part.contains(`font-weight="bold"`))
+    .filter_map(part => part.cut_text(`text-anchor="start">`).1.map(rest => "{rest.cut('<').0}"))
+}
+
+test "a reprint with reworded titles is read by the first job's map" with scenarios {
+  title = "JEE Advanced Practice Test 14"
+  longer = "{title} (Paper 1), Morning Batch"
+  first = with_members(example, `"code": "0214"`)
+  edited = first
+    .replace(title, longer)
+    .replace("Physics", "Physics (Paper 1)")
+    .replace("Chemistry", "Chemistry: Physical and Inorganic")
+
+  with_tool(() => {
+    write_file("exam.json", first)
+    write_file("edited.json", edited)
+    write_file("class.txt", "2700141\n")
+    for job in ["exam.json --out o", "edited.json --out again"] {
+      expect run_command("{job} --students class.txt")
+        == CommandResult { stdout: "39 questions on 1 page, for 1 student\n" }
+    }
+
+    map = read_file("o/map.json") else panic("there's a map")
+    expect json.parse(map).at("bubbles").items().count() == 534
+    expect place_of("p1-q1-choice-A", map) == (1738, 10_180)
+    expect place_of("p1-q15-choice-A", map) == (5634, 15_940)
+    expect read_file("again/map.json") == map.replace(title, longer)
+    expect read_file("again/key.json") == read_file("o/key.json")
+
+    for name in ["key", "sheets/2700141", "samples/blank", "samples/full", "samples/random1"] {
+      expect titles_in("again/{name}-p1.svg")
+        == [longer, "Physics (Paper 1)", "Chemistry: Physical and", "Inorganic", "Mathematics"]
+    }
   })
 }
 
