@@ -31,6 +31,20 @@ pub fn Exam.key_count(self) -> Size {
   if @sets.is_empty() { 1 } else { @sets.size }
 }
 
+// Whether two exams differ in nothing but their titles and their answers.
+pub spec fn Exam.is_shaped_like(self, other: Exam) -> Bool {
+  @code == other.code
+    and @sets == other.sets
+    and @paper == other.paper
+    and @scanner == other.scanner
+    and @student_digits == other.student_digits
+    and @questions.size == other.questions.size
+    and every at, asked in @questions {
+      asked.shape == other.questions[at].shape
+        and asked.starts_section == other.questions[at].starts_section
+    }
+}
+
 spec fn have_keys(questions: [Question], sets: [SetName]) -> Bool {
   every asked in questions { asked.keys.size == max(sets.size, 1) }
 }

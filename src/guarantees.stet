@@ -1,5 +1,6 @@
 // What a scanner relies on, in plain coordinates and straight-line distances. These don't use the
 // layout's own terms, so that a mistake in one of those can't hide here too.
+import ./exam { Exam }
 import ./geometry { Point, Rect }
 import ./layout { Layout }
 
@@ -122,4 +123,19 @@ pub proof fn corner_marks_align_either_way_up(layout: Layout, probe: Point) {
 
   claim covers(marks.top_left, probe.x, probe.y) == covers(marks.bottom_right, x, y)
   claim covers(marks.top_right, probe.x, probe.y) == covers(marks.bottom_left, x, y)
+}
+
+// A sheet that's reprinted with other titles or answers can be read by the first job's map. Either
+// exam may be `a`, so neither has a bubble that the other lacks.
+pub proof fn titles_move_no_bubble(a: Exam, b: Exam, page: Int) {
+  require a.is_shaped_like(b)
+
+  claim if Layout(a) returns first
+      and Layout(b) returns second
+      and first.blocks_on(page) returns blocks
+      and second.blocks_on(page) returns others {
+    first.page_count() == second.page_count()
+      and first.template.marks == second.template.marks
+      and every shown in blocks { others.has(shown) }
+  }
 }

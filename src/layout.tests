@@ -1,4 +1,5 @@
-import ./fixtures { example, example_with, four_options, uniform_exam }
+import ./bubble_map
+import ./fixtures { example, example_with, four_options, uniform_exam, with_members }
 
 fn lay_out(text: Str) -> Layout { Layout(exam.read(text)) }
 
@@ -31,4 +32,27 @@ test "a section's title can be read, even if it has no spaces" {
   layout = lay_out(example_with("Physics", "Physics/Chemistry/Mathematics"))
   expect layout.questions[0].headings.map(line => line.text)
     == ["Physics/Chemistry/", "Mathematics", "Fill one"]
+}
+
+fn map_of(text: Str) -> Text { bubble_map.encode("", lay_out(text)) }
+
+type Letters = Int where 1 <= it <= 12
+
+test "any title keeps the map, or stops the job" (words: List<Letters>, is_on_a5: Bool) {
+  usual = example_with("A4", if is_on_a5 { "A5" } else { "A4" })
+  title = each("JEE Advanced Practice Test 14", "Physics", "Chemistry", "Mathematics")
+  reworded = "Part " + words.map(letters => "n".repeat(letters)).join(" ")
+  map = map_of(usual.replace(title, reworded)) catch Refusal(refusal) {
+    expect refusal.reason.contains("title") and words.size > 1
+    return
+  }
+
+  expect map == map_of(usual)
+}
+
+test "other answers keep the map, and so does another code of the same length" {
+  usual = with_members(example, `"code": "0214"`)
+  (before, after) =
+    each((`"B"`, `"A"`), ("ABD", "C"), ("A-PQ", "A-T"), ("-12.5", "3"), ("0214", "9900"))
+  expect map_of(usual.replace(before, after)) == map_of(usual)
 }
