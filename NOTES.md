@@ -27,6 +27,9 @@
 15. Every page of a spare scans as the number and set on its line of spares.csv, with the exam's code
     and no answers.
 16. A job that succeeds makes exactly as many spares as were asked for.
+17. Two accepted exams that differ only in their titles have every bubble and mark in the same place,
+    on the same page.
+18. A title prints with all its letters, at half size or more, or else the job stops.
 
 ## Other rules
 - Questions are numbered from 1, straight through the sections.
@@ -77,7 +80,12 @@
   bubbles. It's refused as too tall if no column has that much.
 - The instructions and the byline stay on one line, and are set as small as that takes.
 - Empty bubbles are printed in red, for scanners that drop that color out.
-- A word in a title that's too wide is set smaller, down to half size, and beyond that is split.
+- A title stays on one line if it fits there at half size. Otherwise it takes two, both at half size,
+  and the first is as full as it can be. Spaces at its ends are dropped, and several print as one.
+- A title's first line ends at a plain space if it can, or else at another kind, such as a no-break
+  space. A word that's too wide is split after a slash or a hyphen if it can be, or else between letters.
+- A font's size is a whole number of hundredths of a millimeter, and half size is rounded up. But a
+  one-word title that only fits at exactly half size stays whole, and is rounded down.
 - Titles use the printing computer's fonts, so a Hindi title needs a Devanagari font there.
 - A choice has 2 to 26 options, and a matching question up to 15 rows and 2 to 11 options. A number
   has up to 100 digits on each side of its point, and a student's number up to 100.

@@ -50,6 +50,22 @@ closing summary can't be printed, the folder is whole, and the code is 101, or 1
 - Options are lettered from A. A matching question's rows are lettered from A, and its options from P.
 - A number has a sign, `digits` columns before the point, and `decimals` (0 if left out) after it.
 
+## Titles
+
+Every title, the exam's or a section's, gets the room of one line. A longer one is set smaller, on one
+line or two, down to half size. A word is only split if it's too wide at half size. A title that still
+doesn't fit stops the job, and the message says which one.
+
+## Editing an exam after printing
+
+These edits keep the map, so sheets that are already printed can be read along with new ones:
+- rewording any title, which changes only the map's `title`
+- changing answers, though you then need the new key
+- another code of the same length
+
+After any other edit, reprint every sheet and use the new map. Nothing on a page says which map it
+needs, so a sheet that's read by the wrong one can give wrong answers with no warning.
+
 ## Booklet sets and the exam's code
 
 Two optional members make every page say which key marks it. Use either or both.

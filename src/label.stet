@@ -1,11 +1,16 @@
 // Printed text. Each line has a frame, so the layout can keep it away from the bubbles.
 import unicode
-import unicode/wrapping
-import ./geometry { Point, Rect }
+import ./geometry { Point, Rect, encloses }
 
 pub type Anchor = start | middle | end
 
-pub data Label { frame: Rect, text: Text, anchor: Anchor = :start, is_bold: Bool = false }
+pub data Label {
+  frame: Rect,
+  text: Text,
+  anchor: Anchor = :start,
+  is_bold: Bool = false,
+  size: Int? = none,  // The font's size, if it isn't the usual one for the frame's height.
+}
 
 pub fn Label.moved(self, offset: Point) -> Label { Label { ..self, frame: @frame.moved(offset) } }
 
@@ -20,66 +25,99 @@ fn char_percent(char: Char) -> Int {
   }
 }
 
-fn text_percent(text: Str) -> Int { text.char_list().sum(char_percent) }
+fn text_percent(text: Str) -> Int {
+  claim result >= 0
+
+  text.char_list().sum(char_percent)
+}
 
 // The rest of a line's height is for accents and descenders.
 fn full_font_size(line_height: Int) -> Int { line_height * 3 / 4 }
 
+fn width_at(text: Str, font_size: Int) -> Int { (text_percent(text) * font_size).ceil_div(100) }
+
 pub fn natural_width(text: Str, line_height: Int) -> Int {
-  (text_percent(text) * full_font_size(line_height)).ceil_div(100)
+  width_at(text, full_font_size(line_height))
 }
 
 // Text that's too long for its frame is set smaller.
 pub fn Label.font_size(self) -> Int {
-  if natural_width(@text, @frame.height) <= @frame.width { return full_font_size(@frame.height) }
+  claim every least in 0..=(@size else full_font_size(@frame.height)) {
+    if text_percent(@text) * least <= 100 * @frame.width { result >= least }
+  }
+
+  size = @size else full_font_size(@frame.height)
+  if width_at(@text, size) <= @frame.width { return size }
   @frame.width * 100 / text_percent(@text)
 }
 
-// Cuts a word after each slash, hyphen and no-break space. A part that's still too wide is cut into
-// its letters.
-fn pieces_of(word: Str, line_height: Int, widest: Int) -> List<Text> {
-  spaced = word.replace("/", "/ ").replace("-", "- ").replace("\u{a0}", "\u{a0} ")
-  var found = List<Text>()
-  for part in spaced.split(' ') {
-    if natural_width(part, line_height) <= widest {
-      found.push(part)
-    } else {
-      for letter in unicode.graphemes(part) { found.push(letter) }
+fn half_size(room: Rect) -> Int { full_font_size(room.height).ceil_div(2) }
+
+fn fits_at_half_size(line: Str, room: Rect) -> Bool {
+  width_at(line, half_size(room)) <= room.width
+}
+
+// A lone word is measured at exactly half size, without rounding that up to a whole number.
+fn fits_on_one_line(text: Str, room: Rect) -> Bool {
+  require room.height >= 0
+  claim if result {
+    text_percent(text) * (room.height * 3 / 8) <= 100 * room.width
+  }
+
+  if text.has(' ') { return fits_at_half_size(text, room) }
+  natural_width(text, room.height) <= 2 * room.width
+}
+
+// Ends the first line as late as it can, after one of the letters that may end it.
+fn cut_in_two(text: Str, room: Rect, may_end_line: fn(Str) -> Bool) -> [Str; 2]? {
+  var cuts = List<Int>(), at = 0
+  for letter in unicode.graphemes(text) {
+    at += letter.size
+    if may_end_line(letter) { cuts.push(at) }
+  }
+
+  fitting = cuts.partition_point(end => fits_at_half_size(unicode.trim(text[..end]), room))
+  cut = try cuts[..fitting].last()
+  lines = [unicode.trim(text[..cut]), unicode.trim(text[cut..])]
+  if lines.all(line => fits_at_half_size(line, room)) { lines } else { none }
+}
+
+// A no-break space only gives way when it has to. A word is only split if it's too wide for a line,
+// and then no cut outside that word could make both lines fit.
+fn wrap(text: Str, room: Rect) -> [Str; 2]? {
+  if unicode.words(text).all(word => fits_at_half_size(word, room)) {
+    cut_in_two(text, room, letter => letter == " ")
+      else cut_in_two(text, room, letter => letter.char_list().any(char => char.is_space()))
+  } else {
+    cut_in_two(text, room, letter => letter is "/" | "-") else cut_in_two(text, room, _ => true)
+  }
+}
+
+// Sets a title in the room for one full-size line, or returns none if it won't fit at half size.
+// It never gets more room, since that would move the bubbles below it, and so change the map.
+pub fn heading(title: Str, room: Rect) -> List<Label>? {
+  require room.width >= 0, room.height >= 0
+
+  claim if result is some(lines) {
+    every line in lines { encloses(room, line.frame) }
+  }
+
+  // A font's size is three quarters of its line's height.
+  claim if result is some(lines) {
+    every line in lines {
+      if line.font_size() returns size { size >= room.height * 3 / 8 }
     }
   }
 
-  found
-}
+  text = title.words().list().join(" ")
+  if fits_on_one_line(text, room) { return [Label { frame: room, text, is_bold: true }] }
 
-// A word that would need less than half size to fit is too hard to read, so it takes several lines.
-fn split_if_too_wide(text: Str, frame: Rect) -> List<Text> {
-  widest = 2 * frame.width
-  if natural_width(text, frame.height) <= widest { return [text] }
-
-  var lines = List<Text>(), line = "", width = 0
-  for piece in pieces_of(text, frame.height, widest) {
-    piece_width = natural_width(piece, frame.height)
-    if width > 0 and width + piece_width > widest {
-      lines.push(unicode.trim(line))
-      line.clear()
-      width = 0
-    }
-
-    line.add(piece)
-    width += piece_width
-  }
-
-  lines + [line]
-}
-
-// Wraps bold text into lines, of which the first has this frame.
-pub fn heading(text: Str, first: Rect) -> List<Label> {
-  lines = wrapping
-    .at_spaces(text, F64(first.width), word => F64(natural_width(word, first.height)))
-    .flat_map(line => split_if_too_wide(line, first))
-  List.filled_by(lines.size, at => Label {
-    frame: Rect { ..first, top: first.top + at * first.height },
+  lines = try wrap(text, room)
+  height = room.height / 2
+  List.filled_by(2, at => Label {
+    frame: Rect { ..room, top: room.top + at * height, height },
     text: lines[at],
     is_bold: true,
+    size: half_size(room),
   })
 }

@@ -1,4 +1,5 @@
 // Lays an exam's questions out on pages. The sheets and the map are both made from the result.
+import json
 import ./block { Block }
 import ./exam { Exam, Question }
 import ./geometry { Point, Rect, Scanner, are_apart, encloses }
@@ -49,17 +50,37 @@ table instruction(shape: Shape) -> Str {
   :numeric(_, _)  => "Fill every column"
 }
 
+fn title_room(width: Int, scanner: Scanner) -> Rect {
+  Rect { left: 0, top: 0, width, height: scanner.diameter() * 3 / 2 }
+}
+
+// Returns the lines of the title above each question. Only a section's first question has any.
+fn set_titles(questions: [Question], room: Rect) -> List<List<Label>> {
+  List.filled_by(questions.size, at => {
+    if not questions[at].starts_section { return [] }
+    label.heading(questions[at].section, room) else {
+      section = questions[..=at].count(asked => asked.starts_section)
+      fail Refusal {
+        reason: "the title of section {section}, {json.quote(questions[at].section)}, "
+          + "is too long for a column, even on two lines at half size",
+      }
+    }
+  })
+}
+
 // Each change in the kind of question gets a line that says how to answer it.
-fn shape_item(question: Question, previous: Shape?, take block: Block, width: Int) -> Item {
+fn shape_item(
+  question: Question,
+  previous: Shape?,
+  title: [Label],
+  take block: Block,
+  width: Int,
+) -> Item {
   claim result.block == old block
 
   line = block.scanner.diameter()
-  var headings = List<Label>(), top = 0
-  if question.starts_section {
-    first = Rect { left: 0, top: 0, width, height: line * 3 / 2 }
-    headings = label.heading(question.section, first)
-    top = headings.size * first.height
-  }
+  var headings = copy title
+  var top = if question.starts_section { title_room(width, block.scanner).height } else { 0 }
 
   text = instruction(question.shape)
   if question.starts_section or previous.map(shape => instruction(shape)) != text {
@@ -121,8 +142,10 @@ fn arrange(exam: Exam, template: Template) -> Layout {
   columns = packing.divide(template.printable, blocks[widest].frame.width, scanner.pitch())
   if columns.is_empty() { fail does_not_fit(questions[widest], "wide") }
 
+  width = columns[0].width
+  titles = set_titles(questions, title_room(width, scanner))
   items = List.filled_by(questions.size, at => {
-    shape_item(questions[at], questions.get(at - 1)?.shape, blocks[at], columns[0].width)
+    shape_item(questions[at], questions.get(at - 1)?.shape, titles[at], blocks[at], width)
   })
 
   var obstacles: List<Rect> = template.obstacles()

@@ -549,6 +549,44 @@ test "a reprint with reworded titles is read by the first job's map" with scenar
   })
 }
 
+// Sixteen questions, of which twelve are in the first section. The titles are written as in JSON.
+fn quiz_titled(title: Str, first: Str, second: Str) -> Text {
+  sections = [(first, 12), (second, 4)].map(((name, count)) => {
+    answers = json.encode(List.filled_by(count, at => "{["A", "B", "C", "D"][at % 4]}"))
+    """
+      \{"title": "{name}", "questions": [\{"count": {count}, {four_options}, "answers": {answers}}]}
+      """
+  })
+
+  exam_of("\"title\": \"{title}\", \"paper\": \"A4\", \"student_digits\": 7", sections)
+}
+
+test "a title that doesn't fit at half size stops the job" with scenarios {
+  long = "Chemistry: this section has four questions on chemical bonding and thermodynamics, "
+    + "each with one correct option, and a wrong answer loses one mark"
+  (quiz, fault) = each(
+    (
+      quiz_titled("Quiz", "Physics", long),
+      "the title of section 2, \"{long}\", is too long for a column",
+    ),
+    (
+      quiz_titled("Quiz", long, long),
+      "the title of section 1, \"{long}\", is too long for a column",
+    ),
+    (
+      quiz_titled("{long}. {long}", "Physics", "Chemistry"),
+      "the exam's title is too long for this paper",
+    ),
+  )
+
+  with_tool(() => {
+    write_file("quiz.json", quiz)
+    expect run_command("quiz.json --out o")
+      == stopped(1, "quiz.json: {fault}, even on two lines at half size")
+    expect read_file("o/map.json") is none
+  })
+}
+
 test "a title can't add markup to a sheet" with scenarios {
   with_tool(() => {
     write_file("exam.json", example_with("Physics", "<i>&"))

@@ -116,8 +116,11 @@ fn place_header(title: Str, marks: Marks, scanner: Scanner) -> Header {
 
   line = scanner.diameter()
   first = Rect { left, top: marks.top_left.top, width, height: 2 * line }
-  var labels = label.heading(title, first)
-  byline = Rect { ..first, top: first.top + labels.size * first.height, height: line * 3 / 2 }
+  var labels = label.heading(title, first) else fail Refusal {
+    reason: "the exam's title is too long for this paper, even on two lines at half size",
+  }
+
+  byline = Rect { ..first, top: first.bottom(), height: line * 3 / 2 }
   last = Rect { ..first, top: byline.bottom(), height: line }
   labels.push(Label { frame: last, text: instructions })
   Header { frame: Rect { ..first, height: last.bottom() + line - first.top }, labels, byline }

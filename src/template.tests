@@ -13,11 +13,11 @@ test "the student's and the page's numbers have ten bubbles for each digit" {
   expect template.page_number.bubbles.size == 20
 }
 
-test "a long title pushes the student's number down" {
+test "a long title leaves the student's number where it is" {
   short = Template(exam.read(example), 1)
   long =
     Template(exam.read(example_with("Test 14", "Test 14 for the Morning Batch of Class Twelve")), 1)
-  expect long.student.frame.top == short.student.frame.top + 720
+  expect long.student == short.student
 }
 
 test "paper with no room for the fixed parts is refused" {

@@ -36,6 +36,7 @@ class Ink:
     stroke: str
     name: str  # its id or class
     text: str
+    font_size: int
 
     @property
     def center(self):
@@ -95,7 +96,7 @@ def ink_in(parent, outer_style, clip=None):
 
         stroke = color(style["stroke"]) if half > 0 else "none"
         name = element.get("id") or element.get("class")
-        yield Ink(shape, edges, color(style["fill"]), stroke, name, element.text)
+        yield Ink(shape, edges, color(style["fill"]), stroke, name, element.text, int(style["font-size"]))
 
 
 def print_page(path, width, height):
@@ -109,5 +110,5 @@ def print_page(path, width, height):
     }
 
     paper, *ink = ink_in(root, {name: root.get(name, value) for name, value in INHERITED.items()})
-    assert paper == Ink("rect", (0, 0, width, height), "white", "none", "paper", None)
+    assert paper == Ink("rect", (0, 0, width, height), "white", "none", "paper", None, 16)
     return ink

@@ -7,6 +7,7 @@ import json
 import math
 import os
 import random
+import re
 import shutil
 import subprocess
 from collections import Counter, defaultdict
@@ -310,20 +311,56 @@ def check_job(exam, students):
     return bubble_map["pages"]
 
 
+def run_job(exam):
+    Path("exam.json").write_text(json.dumps(exam))
+    arguments = "exam.json --students students.txt --samples 1 --out job".split()
+    return subprocess.run([os.environ["PROGRAM"], *arguments], capture_output=True, text=True)
+
+
+def has_room_for_a_letter(exam):
+    """Whether the header, between the top marks, is as wide as a bubble. A letter at half size is narrower."""
+    radius, clearance, margin, mark = limits_of(exam)
+    return paper_of(exam)[0] - 2 * (margin + mark + max(mark, radius, clearance)) >= 2 * radius
+
+
+def run_shortening_titles(exam):
+    """While the job stops for a long title, cuts the end off the one that the message names."""
+    while True:
+        result = run_job(exam)
+        named = re.search(r"the exam's title is too long|the title of section (\d+), .* is too long", result.stderr)
+        if not named or not has_room_for_a_letter(exam):
+            return result
+
+        assert result.returncode == 1 and not JOB.exists()
+        titled = exam["sections"][int(named[1]) - 1] if named[1] else exam
+        assert len(titled["title"]) > 1, (exam, result.stderr)
+        titled["title"] = titled["title"][:-1]
+
+
+def check_titles_move_nothing(exam):
+    """The job's map is the one that the exam would get with the shortest of titles."""
+    bubble_map = json.loads((JOB / "map.json").read_bytes())
+    shutil.rmtree(JOB)
+    plain = {**exam, "title": "I", "sections": [{**section, "title": "I"} for section in exam["sections"]]}
+    assert run_job(plain).returncode == 0
+    assert json.loads((JOB / "map.json").read_bytes()) == {**bubble_map, "title": "I"}
+
+
 def try_job(exam):
     """Returns how many pages the exam took, or 0 if its paper was too small."""
+    exam = deepcopy(exam)
     digits = exam["student_digits"]
     students = [f"{number:0{digits}}" for number in rng.sample(range(10**digits), 2)]
-    Path("exam.json").write_text(json.dumps(exam))
     Path("students.txt").write_text("\n".join(students))
-    arguments = "exam.json --students students.txt --samples 1 --out job".split()
-    result = subprocess.run([os.environ["PROGRAM"], *arguments], capture_output=True, text=True)
+    result = run_shortening_titles(exam)
     try:
         if result.returncode != 0:
             assert result.returncode == 1 and not JOB.exists()
-            assert "has no room" in result.stderr or "can't be split" in result.stderr
+            reasons = ["has no room", "can't be split"] if has_room_for_a_letter(exam) else ["has no room", "title"]
+            assert any(reason in result.stderr for reason in reasons)
             return 0
         pages = check_job(exam, students)
+        check_titles_move_nothing(exam)
     except Exception:
         print(json.dumps(exam), result.stderr)
         raise

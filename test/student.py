@@ -125,13 +125,20 @@ def check_grid(lines, along, between):
 
 
 def read_heading(unread, below, text):
-    """Reads upward from a label, as many lines as the text takes. Returns the top one."""
-    letters = letters_of(text)
+    """Reads upward from a label, as many lines as the text takes. Returns them from the top."""
+    letters, lines = letters_of(text), []
     while letters:
         below = take_above(unread, below.edges[0] + 1, below.edges[1])
         assert below.text and letters.endswith(letters_of(below.text)), (below, text)
         letters = letters.removesuffix(letters_of(below.text))
-    return below
+        lines.insert(0, below)
+    return lines
+
+
+def check_title(lines, height):
+    """A title has one line or two, in the height of one, at half of that line's size or more."""
+    assert len(lines) <= 2 and lines[-1].edges[3] - lines[0].edges[1] <= height, lines
+    assert all(line.font_size >= height * 3 // 8 for line in lines), lines
 
 
 def read_page(ink, exam, bubble_map, page, byline):
@@ -158,8 +165,13 @@ def read_page(ink, exam, bubble_map, page, byline):
         label = take_left_of(unread, *start)
         assert label.text == text, (label, text)
         for heading in reversed(headings):
-            label = read_heading(unread, label, heading)
+            heading_lines = read_heading(unread, label, heading)
+            label = heading_lines[0]
+        if len(headings) == 2:
+            check_title(heading_lines, 3 * bubble_map["bubble_radius"])
 
-    header = [part.text for part in sorted(unread, key=lambda part: part.edges[1])]
+    unread.sort(key=lambda part: part.edges[1])
+    check_title(unread[:-2], 4 * bubble_map["bubble_radius"])
+    header = [part.text for part in unread]
     assert header[-2:] == [f"{byline} · Page {page} of {bubble_map['pages']}", HOW_TO_FILL], header
     assert letters_of("".join(header[:-2])) == letters_of(exam["title"]), header
