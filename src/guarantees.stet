@@ -138,4 +138,6 @@ pub proof fn titles_move_no_bubble(a: Exam, b: Exam, page: Int) {
       and first.template.marks == second.template.marks
       and every shown in blocks { others.has(shown) }
   }
+
+  layout.layouts_line_up(a, b)
 }

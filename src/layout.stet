@@ -1,4 +1,6 @@
 // Lays an exam's questions out on pages. The sheets and the map are both made from the result.
+part title_proofs
+
 import json
 import ./block { Block }
 import ./exam { Exam, Question }
@@ -127,36 +129,46 @@ pub spec fn Layout.is_of(self, exam: Exam) -> Bool {
     }
 }
 
-// All columns are wide enough for the widest block, so any block can go in any column.
-fn arrange(exam: Exam, template: Template) -> Layout {
-  require template.paper == exam.paper, template.scanner == exam.scanner
-  proved require are_digits(template.student.groups, exam.student_digits)
-  proved require are_tags_of(template.tags, exam)
+fn shape_blocks(exam: Exam) -> List<Block> {
+  count = exam.questions.size
+  exam.questions.map(asked => block.for_question(asked.number, count, asked.shape, exam.scanner))
+}
 
-  claim if succeeds { result.is_of(exam) }
-
-  (questions, scanner) = (exam.questions, exam.scanner)
-  blocks =
-    questions.map(asked => block.for_question(asked.number, questions.size, asked.shape, scanner))
-  widest = blocks.find_max_by(shaped => shaped.frame.width) else panic("an exam has questions")
-  columns = packing.divide(template.printable, blocks[widest].frame.width, scanner.pitch())
-  if columns.is_empty() { fail does_not_fit(questions[widest], "wide") }
-
-  width = columns[0].width
-  titles = set_titles(questions, title_room(width, scanner))
-  items = List.filled_by(questions.size, at => {
+fn shape_items(exam: Exam, blocks: [Block], width: Int) -> List<Item> {
+  questions = exam.questions
+  titles = set_titles(questions, title_room(width, exam.scanner))
+  List.filled_by(questions.size, at => {
     shape_item(questions[at], questions.get(at - 1)?.shape, titles[at], blocks[at], width)
   })
+}
 
+fn free_space(template: Template, columns: [Rect]) -> Space {
+  scanner = template.scanner
   var obstacles: List<Rect> = template.obstacles()
 
   // So that these aren't read as answers.
   obstacles.push(template.student.frame.grown(scanner.diameter()))
   obstacles.append(template.tags.map(tag => tag.frame.padded(scanner.diameter())))
 
-  space = Space { columns, obstacles, gap: scanner.gap() }
-  slots = space.pack(items.map(item => item.height())) catch e {
-    fail does_not_fit(questions[e.item], "tall")
+  Space { columns, obstacles, gap: scanner.gap() }
+}
+
+// All columns are wide enough for the widest block, so any block can go in any column.
+fn arrange(exam: Exam, template: Template) -> Layout {
+  require template.paper == exam.paper, template.scanner == exam.scanner
+  proved require are_digits(template.student.groups, exam.student_digits)
+  proved require are_tags_of(template.tags, exam)
+
+  claim if succeeds { result.is_of(exam) and result.template == template }
+
+  blocks = shape_blocks(exam)
+  widest = blocks.find_max_by(shaped => shaped.frame.width) else panic("an exam has questions")
+  columns = packing.divide(template.printable, blocks[widest].frame.width, exam.scanner.pitch())
+  if columns.is_empty() { fail does_not_fit(exam.questions[widest], "wide") }
+
+  items = shape_items(exam, blocks, columns[0].width)
+  slots = free_space(template, columns).pack(items.map(item => item.height())) catch e {
+    fail does_not_fit(exam.questions[e.item], "tall")
   }
 
   Layout {
@@ -180,6 +192,14 @@ proof fn smaller_is_no_longer(small: Int, large: Int) {
 }
 
 pub fn Layout.new(exam: Exam) -> Layout {
+  // It has the fewest digits for the page's number that are enough.
+  claim if succeeds {
+    digits = result.template.page_number.groups.size
+    digits >= 1
+      and with_page_digits(exam, digits) == result
+      and every fewer in 1..digits { needs_more_than(exam, fewer) }
+  }
+
   claim if succeeds { result.is_of(exam) }
   claim if succeeds {
     every number in 1..=result.page_count() { result.can_number(number) }
@@ -190,6 +210,8 @@ pub fn Layout.new(exam: Exam) -> Layout {
   // The page's number takes room, and how much depends on how many pages there turn out to be.
   var page_digits = 1
   loop {
+    invariant page_digits >= 1 and every fewer in 1..page_digits { needs_more_than(exam, fewer) }
+
     layout = arrange(exam, Template(exam, page_digits))
     if "{layout.page_count()}".size <= page_digits { return layout }
     page_digits += 1
@@ -219,6 +241,10 @@ pub fn Layout.blocks_on(self, page: Int) -> List<Block> {
 
   claim result.size
     == 2 + @template.tags.size + @questions.count(placed => placed.slot.page == page)
+  claim result
+    == [@template.student, @template.page_number]
+      + @template.tags
+      + @questions.filter(placed => placed.slot.page == page).map(placed => placed.block)
   claim result[0] == @template.student and result[1] == @template.page_number
   claim every at, tag in @template.tags { result[2 + at] == tag }
   claim every shown in result { is_clear(shown, @template) }
