@@ -587,6 +587,45 @@ test "a title that doesn't fit at half size stops the job" with scenarios {
   })
 }
 
+test "a line break in a title prints as a space" with scenarios {
+  with_tool(() => {
+    write_file("pasted.json", quiz_titled("Quiz", `Physics\u000bPaper 1`, `Part\u2028Two`))
+    write_file("spaces.json", quiz_titled("Quiz", "Physics Paper 1", "Part Two"))
+    for job in ["pasted.json --out o", "spaces.json --out spaces"] {
+      expect run_command(job)
+        == CommandResult { stdout: "16 questions on 1 page, for 0 students\n" }
+    }
+
+    expect titles_in("o/key-p1.svg") == ["Quiz", "Physics Paper 1", "Part Two"]
+    expect read_file("o/map.json") is some(map)
+      and place_of("p1-q1-choice-A", map) == (1738, 10_180)
+    expect read_file("o/map.json") == read_file("spaces/map.json")
+
+    samples = ["blank", "full", "random1", "random2", "random3"].map(name => "samples/{name}")
+    for sheet in samples + ["key"] {
+      for name in ["{sheet}-p1.svg", "{sheet}.json"] {
+        expect read_file("o/{name}") is some(text) and read_file("spaces/{name}") == text
+      }
+    }
+  })
+}
+
+test "a control character in a title stops the job" with scenarios {
+  (quiz, place) = each(
+    (quiz_titled(`Quiz\u0001One`, "Physics", "Chemistry"), "title"),
+    (quiz_titled("Quiz", "Physics", `Chemistry\uffff`), "sections[1].title"),
+  )
+
+  with_tool(() => {
+    write_file("quiz.json", quiz)
+    expect run_command("quiz.json --out o") == stopped(
+      1,
+      "quiz.json: line 1: \"{place}\": can't have a control character, U+FFFE or U+FFFF",
+    )
+    expect read_file("o/map.json") is none
+  })
+}
+
 test "a title can't add markup to a sheet" with scenarios {
   with_tool(() => {
     write_file("exam.json", example_with("Physics", "<i>&"))
