@@ -82,6 +82,7 @@
 - Empty bubbles are printed in red, for scanners that drop that color out.
 - A title stays on one line if it fits there at half size. Otherwise it takes two, both at half size,
   and the first is as full as it can be. Spaces at its ends are dropped, and several print as one.
+- A tab or a line break in a title has to be written as JSON requires, as in `\t` or `\u000b`.
 - A title's first line ends at a plain space if it can, or else at another kind, such as a no-break
   space. A word that's too wide is split after a slash or a hyphen if it can be, or else between letters.
 - A font's size is a whole number of hundredths of a millimeter, and half size is rounded up. But a

@@ -56,6 +56,9 @@ Every title, the exam's or a section's, gets the room of one line. A longer one 
 line or two, down to half size. A word is only split if it's too wide at half size. A title that still
 doesn't fit stops the job, and the message says which one.
 
+A tab or a line break of any kind, even `\n`, prints as a space. Any other control character, or U+FFFE
+or U+FFFF, stops the job. The map's `title` stays as it was written.
+
 ## Editing an exam after printing
 
 These edits keep the map, so sheets that are already printed can be read along with new ones:

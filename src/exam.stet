@@ -3,6 +3,7 @@ import json { Json }
 import scan
 import ./answer
 import ./geometry { Paper, Scanner, units_per_mm }
+import ./label
 import ./question {
   ChoiceCount, DecimalCount, DigitCount, Filling, Group, MatchCount, RowCount, Shape,
 }
@@ -74,7 +75,10 @@ type Millimeters = Decimal(1)
 type Gap = Millimeters where 0 <= it <= 10_000
 type Width = Millimeters where 1 <= it <= 10_000
 
-type Title = Text where not it.is_blank(), "can't be blank"
+type Title = Text
+  where not it.is_blank(), "can't be blank",
+    it.char_list().all(label.can_print), "can't have a control character, U+FFFE or U+FFFF"
+
 type QuestionCount = Int where it >= 1
 
 type SetNames = List<SetName>

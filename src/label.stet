@@ -51,6 +51,17 @@ pub fn Label.font_size(self) -> Int {
   @frame.width * 100 / text_percent(@text)
 }
 
+// A tab or a line break of any kind prints just as a space would.
+fn prints_as_space(char: Char) -> Bool {
+  char is ' ' | '\t'..='\r' | '\u{85}' | '\u{2028}' | '\u{2029}'
+}
+
+// The other control characters have no printed form, and an SVG file can't hold U+FFFE or U+FFFF.
+pub fn can_print(char: Char) -> Bool {
+  prints_as_space(char)
+    or char is not '\0'..='\u{1f}' | '\u{7f}'..='\u{9f}' | '\u{fffe}' | '\u{ffff}'
+}
+
 fn half_size(room: Rect) -> Int { full_font_size(room.height).ceil_div(2) }
 
 fn fits_at_half_size(line: Str, room: Rect) -> Bool {
@@ -109,7 +120,7 @@ pub fn heading(title: Str, room: Rect) -> List<Label>? {
     }
   }
 
-  text = title.words().list().join(" ")
+  text = unicode.split_where(title, prints_as_space).filter(word => word != "").join(" ")
   if fits_on_one_line(text, room) { return [Label { frame: room, text, is_bold: true }] }
 
   lines = try wrap(text, room)

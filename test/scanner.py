@@ -21,7 +21,7 @@ from printer import print_page
 from student import read_page
 
 JOB = Path("job")
-TITLES = ["Physics", "भौतिकी & <रसायन>", "W" * 40, "Organic and Inorganic Chemistry, Part Two", "a\x01\nb"]
+TITLES = ["Physics", "भौतिकी & <रसायन>", "W" * 40, "Organic and Inorganic Chemistry, Part Two", "a\x0b\n\u2028b"]
 PAPERS = {"A3": "297x420", "A4": "210x297", "A5": "148x210", "Letter": "215.9x279.4", "Legal": "215.9x355.6"}
 rng = random.Random(1)
 

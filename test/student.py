@@ -19,8 +19,8 @@ def printed(entry):
 
 
 def letters_of(title):
-    """A title may be wrapped at any space, and XML has no control characters."""
-    return "".join(title.split()).replace("\x01", "\N{REPLACEMENT CHARACTER}")
+    """A title may be wrapped at any space."""
+    return "".join(title.split())
 
 
 def digit_lines(name, count):
