@@ -492,6 +492,17 @@ test "too many spares stop the job" with scenarios {
   })
 }
 
+test "a count over 10,000 stops the job" with scenarios {
+  option = each("--spares", "--samples")
+  count = each(10_001, 2_700_141)
+  with_tool(() => {
+    write_file("quiz.json", quiz_titled("Quiz", "Physics", "Chemistry"))
+    expect run_command("quiz.json {option} {count} --out o")
+      == stopped(1, "{option}: {count} is over the limit of 10,000")
+    expect read_file("o/map.json") is none
+  })
+}
+
 test "a count of spares has to be a whole number from 0 up" with scenarios {
   count = each("two", "-1", "1.5", "1e2")
   with_tool(() => {
