@@ -40,7 +40,8 @@ table Exit   | code: u8 {
 
 data Failure { exit: Exit, message: Text }
 
-// No two sheets share a number. The other claims are what the proofs in sheet.stet require.
+// No two sheets share a number, and no count fills the disk. The other claims are what the proofs
+// in sheet.stet require.
 type Job {
   exam: Exam,
   layout: Layout,
@@ -49,6 +50,7 @@ type Job {
   random_samples: Size,
 }
   claim (@students + @spares).all_distinct(student => student.number)
+  claim @spares.size <= 10_000 and @random_samples <= 10_000
   claim @layout.is_of(@exam)
   claim every number in 1..=@layout.page_count() { @layout.can_number(number) }
   claim every student in @students + @spares {
@@ -169,6 +171,8 @@ fn plan(options: Options) -> Job {
   claim if succeeds and options.students is not none {
     roster.read(sets: result.exam.sets) returned result.students
   }
+
+  claim if succeeds { result.random_samples == options.samples }
 
   // It has as many spares as were asked for, and they sit behind those students.
   claim if succeeds {
