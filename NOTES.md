@@ -57,7 +57,8 @@
 - Questions stay a bubble's width further from the code and the set than from each other.
 - Spares take the highest numbers that aren't listed, and there are enough if that many are unlisted.
   Passing over a listed number doesn't pass over a set.
-- A count of spares is plain digits, with no sign. One over 2^56 is always too many.
+- A count of spares is plain digits, with no sign.
+- A count of samples over 2^56 is a wrong option, so it exits with 2. Its message still gives the limit.
 - A random sample draws its student number without looking at the list. If a student or a spare has
   that number, it takes the next higher one that's free, with as many digits. After all nines comes all
   zeros. Two samples may end up with the same number.

@@ -21,9 +21,11 @@ so it has to be your own, and can't be `.` or a link. It gets:
 A random sample never carries a number from the `--students` list, or a spare's. If it draws one, it
 takes the next that's free, or has no number if none is. So make the samples with the exam's whole list.
 
+`--spares` and `--samples` each take 10,000 at most. The list of students has no limit.
+
 Print at 100%. The exit code is 1 for a mistake in the exam or the list of students, or for too many
-spares, 2 for a wrong option or an unreadable file, and 3 if the folder can't be made. If only the
-closing summary can't be printed, the folder is whole, and the code is 101, or 141 for a closed pipe.
+spares or samples, 2 for a wrong option or an unreadable file, and 3 if the folder can't be made. If only
+the closing summary can't be printed, the folder is whole, and the code is 101, or 141 for a closed pipe.
 
 ## Describing an exam
 

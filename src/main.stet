@@ -19,12 +19,16 @@ import ./svg
 // How long a job has to remove its files after Ctrl-C. There may be thousands, on a slow disk.
 const cleanup_time = 60s
 
+// The most spares, and the most random samples. A larger count is likely a slip that fills the
+// disk.
+const max_count = 10_000
+
 // Makes machine-readable answer sheets from the description of an exam.
 data Options {
   exam: cli.File,       // the exam's description, in JSON
   students: cli.File?,  // the students, one on each line, as in 103 or 103,C
-  spares: big.Nat?,     // how many numbered sheets to make for walk-ins
-  samples: Size = 3,    // how many randomly filled samples to make
+  spares: big.Nat?,     // how many numbered sheets to make for walk-ins, up to 10,000
+  samples: Size = 3,    // how many randomly filled samples to make, up to 10,000
   out: cli.File,        // the folder to make, which must be new or empty
 }
 
@@ -154,15 +158,23 @@ fn save(out: cli.File, job: Job) {
   }
 }
 
-fn too_many_spares(reason: Str) -> Failure {
-  Failure { exit: :refused, message: "--spares: {reason}" }
+fn over_the_limit(option: Str, count: Str) -> Failure {
+  Failure {
+    exit: :refused,
+    message: "{option}: {count} is over the limit of {max_count.with_commas()}",
+  }
 }
 
 // A whole number isn't a wrong option, however large it is.
 fn Options.spare_count(self) -> Size {
   asked = @spares else return 0
-  if asked.to_u64() is some(number) and Size.of(number) is some(count) { return count }
-  fail too_many_spares("there aren't enough numbers, or room, for {asked} spares")
+  if asked.to_u64() is some(number) and number <= max_count { return Int(number) }
+  fail over_the_limit("--spares", "{asked}")
+}
+
+fn Options.sample_count(self) -> Size {
+  if @samples > max_count { fail over_the_limit("--samples", "{@samples}") }
+  @samples
 }
 
 fn plan(options: Options) -> Job {
@@ -201,10 +213,16 @@ fn plan(options: Options) -> Job {
 
   count = options.spare_count()
   walk_ins = spares.seat(count, described.student_digits, described.sets, students) catch e {
-    fail too_many_spares(e.reason)
+    fail Failure { exit: :refused, message: "--spares: {e.reason}" }
   }
 
-  Job { exam: described, layout, students, spares: walk_ins, random_samples: options.samples }
+  Job {
+    exam: described,
+    layout,
+    students,
+    spares: walk_ins,
+    random_samples: options.sample_count(),
+  }
 }
 
 fn run(options: Options) {
@@ -222,8 +240,19 @@ fn run(options: Options) {
   Console.print(job.summary())
 }
 
+// A count that's too large even to be read is a wrong option, but its message still gives the
+// limit.
+fn with_limit(error: cli.Error) -> cli.Error {
+  if error.reason is not :invalid or "{error.name}" is not "--spares" | "--samples" { return error }
+  limit = system.unquoted_line(max_count.with_commas())
+  cli.invalid("bubblesheet", "{error.name} must be a whole number from 0 to {limit}")
+}
+
 fn main() -> u8 {
-  options = cli.read<Options>("bubblesheet", reject_repeats: true) catch e { return cli.report(e) }
+  options = cli.read<Options>("bubblesheet", reject_repeats: true) catch e {
+    return cli.report(with_limit(e))
+  }
+
   run(options) catch failure {
     return io.report(failure.exit.code, "bubblesheet: {system.unquoted_line(failure.message)}")
   }

@@ -482,7 +482,6 @@ test "too many spares stop the job" with scenarios {
   (options, shortage) = each(
     ("101", "2-digit numbers for 101 spares, with 100 free"),
     ("99 --students class.txt", "2-digit numbers for 99 spares, with 98 free"),
-    ("99999999999999999999", "numbers, or room, for 99999999999999999999 spares"),
   )
   with_tool(() => {
     write_file("class.txt", "07\n93\n")
@@ -499,6 +498,30 @@ test "a count over 10,000 stops the job" with scenarios {
     write_file("quiz.json", quiz_titled("Quiz", "Physics", "Chemistry"))
     expect run_command("quiz.json {option} {count} --out o")
       == stopped(1, "{option}: {count} is over the limit of 10,000")
+    expect read_file("o/map.json") is none
+  })
+}
+
+test "a count too large for the machine gets the limit too, with its own exit code" with scenarios {
+  huge = "9".repeat(20)
+  (options, outcome) = each(
+    ("--spares {huge}", stopped(1, "--spares: {huge} is over the limit of 10,000")),
+    (
+      "--samples 72057594037927936",
+      stopped(1, "--samples: 72057594037927936 is over the limit of 10,000"),
+    ),
+    (
+      "--samples 72057594037927937",
+      stopped(2, "--samples must be a whole number from 0 to 10,000 (see --help)"),
+    ),
+    (
+      "--samples {huge}",
+      stopped(2, "--samples must be a whole number from 0 to 10,000 (see --help)"),
+    ),
+  )
+
+  with_tool(() => {
+    expect run_command("quiz.json {options} --out o") == outcome
     expect read_file("o/map.json") is none
   })
 }

@@ -13,7 +13,7 @@ SIGNALS = [signal.SIGINT, signal.SIGTERM, signal.SIGHUP]
 ABOVE = Path("above")
 
 # Each of these takes seconds to write its folder, and is stopped as soon as that appears.
-LONG_JOBS = {"sheets": ["--students", "students.txt"], "samples": ["--samples", "20000"]}
+LONG_JOBS = {"sheets": ["--students", "students.txt"], "samples": ["--samples", "10000"]}
 
 
 def start(options, prepare):

@@ -53,3 +53,9 @@ seq 1000 9999 > students.txt
 "$PROGRAM" sets.json --students students.txt --spares 1000 --out spares
 test "$(ls spares/spares | wc -l)" -eq 1000
 test "$(sed -n '1p;$p' spares/spares.csv | tr '\n' ' ')" = '0999,A 0000,H '
+
+# The most spares and the most samples.
+exam A5 5 '{"type": "single", "count": 1, "options": 2, "answers": ["A"]}' > short.json
+"$PROGRAM" short.json --spares 10000 --samples 10000 --out most
+test "$(ls most/spares | wc -l)" -eq 10000
+test "$(ls most/samples | grep -c 'random.*svg')" -eq 10000
