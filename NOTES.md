@@ -1,10 +1,7 @@
 # Notes
 
 ## Open questions
-- Should a spare pass over a number that's on the list? The ticket only says to count down from the
-  top, but a second sheet numbered 999 would break rule 6. So for now it does.
-- Should the random samples keep off the spares' numbers? The ticket doesn't say, but it calls a spare
-  a student's sheet like any other, and a sample could be marked as a walk-in's. So for now they do.
+None.
 
 ## Rules that must always hold
 1. Every bubble on a sheet has exactly one entry in the map, at the same whole-number coordinates.

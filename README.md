@@ -61,16 +61,6 @@ doesn't fit stops the job, and the message says which one.
 A tab or a line break of any kind, even `\n`, prints as a space. Any other control character, or U+FFFE
 or U+FFFF, stops the job. The map's `title` stays as it was written.
 
-## Editing an exam after printing
-
-These edits keep the map, so sheets that are already printed can be read along with new ones:
-- rewording any title, which changes only the map's `title`
-- changing answers, though you then need the new key
-- another code of the same length
-
-After any other edit, reprint every sheet and use the new map. Nothing on a page says which map it
-needs, so a sheet that's read by the wrong one can give wrong answers with no warning.
-
 ## Booklet sets and the exam's code
 
 Two optional members make every page say which key marks it. Use either or both.
@@ -80,9 +70,7 @@ Two optional members make every page say which key marks it. Use either or both.
   as in `{"A": ["B", "D"], "B": ["D", "B"], "C": ["A", "C"]}`. All sets share one layout and one map.
 
 List the students in seating order. Each takes the set after the previous student's, going round from
-the first, unless the line names one, as in `103,C`. To reprint sheets, give their lines of sets.csv as
-`--students`. Bare numbers would be dealt their sets afresh. Add `--samples 0`, since a reprint's
-random samples only keep off the numbers that it was given.
+the first, unless the line names one, as in `103,C`.
 
 The blank sample has no set filled, the full one has them all, and the random ones take them in turn.
 
@@ -94,6 +82,26 @@ last student, or from the first set. If fewer than N numbers are free, the job s
 
 A job only knows the numbers that it's given, so make the spares with the exam's whole list. For a
 second pile, add the first pile's spares.csv to the end of the list, or its numbers will be used again.
+
+## Reprinting
+
+To reprint sheets, give their numbers as `--students`. With sets, give their lines of sets.csv, since
+bare numbers would be dealt their sets afresh. Add `--samples 0`, since a reprint's random samples only
+keep off the numbers that it was given.
+
+A job can't tell a reprint from a short list, so a reprint's spares can take a number that's already on
+a student's sheet or an earlier spare. So **leave `--spares` off a reprint, and once sheets are printed,
+give a late student a spare.** A new job's spares.csv may not match the printed pile.
+
+## Editing an exam after printing
+
+These edits keep the map, so sheets that are already printed can be read along with new ones:
+- rewording any title, which changes only the map's `title`
+- changing answers, though you then need the new key
+- another code of the same length
+
+After any other edit, reprint every sheet and use the new map. Nothing on a page says which map it
+needs, so a sheet that's read by the wrong one can give wrong answers with no warning.
 
 ## Reading the map
 
