@@ -127,6 +127,13 @@ question's bubbles can say all of it. That means every letter of a choice or a m
 sign and every digit in its place. Only zeros that don't change the value are added or dropped, and
 zero is keyed as positive.
 
+Proved, for any two accepted exams that differ only in their titles and answers: their layouts have the
+same count of pages and the same marks, and every bubble in the same place, on the same page.
+
+Proved, for every title that's accepted: its lines stay inside the room that it's given, and their font
+is half size or more, rounded down to a hundredth of a millimeter. That they have all its letters is
+only tested.
+
 Proved, for every list of students:
 - Asking for more spares than there are unlisted numbers stops the job. That a count which fits is
   accepted is only tested.
@@ -159,6 +166,7 @@ Proved, for every job that's accepted:
   get, so they have the code and no answers. That number and set are on its line of spares.csv.
 - No page of a random sample has the number of one of this job's students or spares chosen. The sample
   has one digit in each column, and goes without a number only if every number is taken.
+- It has at most 10,000 spares and 10,000 random samples. A larger count is never cut down to fit.
 - Nothing is written until all the inputs have been accepted.
 
 Checked on every run: that the marks, the header, the student and page numbers, the code and the set
@@ -186,7 +194,13 @@ Only tested:
 - That a badly written code or list of sets, or answers for a repeated or unknown set, stop the job.
 - That a random sample's search starts from the number that it drew, that the list changes nothing
   else in the samples, the key or the map, and that the same inputs give the same files.
-- That a title keeps all its letters, at half size or more.
+- That a title gets the room of one line and keeps all its letters, that a word is only split if it's
+  too wide, and that a title is only refused for its length if two lines can't hold it. Letters' widths
+  are generous guesses, so a font that's wider still could lose the end of a line.
+- That a title's tabs and line breaks print as spaces, that other control characters stop the job, and
+  that any other character is kept.
+- That another code of the same length keeps the map.
+- That counts of 10,000 are accepted, and the exit codes and messages for larger ones.
 - The paper's size, and the map's ids and names of groups.
 - That a good exam and a good student list are accepted as a whole, and that a `count` has to match
   its answers.
