@@ -128,7 +128,8 @@ sign and every digit in its place. Only zeros that don't change the value are ad
 zero is keyed as positive.
 
 Proved, for any two accepted exams that differ only in their titles and answers: their layouts have the
-same count of pages and the same marks, and every bubble in the same place, on the same page.
+same count of pages and the same marks, and every bubble in the same place, on the same page. This takes
+their sections to start at the same questions. That a title can't change where one starts is only tested.
 
 Proved, for every title that's accepted: its lines stay inside the room that it's given, and their font
 is half size or more, rounded down to a hundredth of a millimeter. That they have all its letters is

@@ -19,8 +19,7 @@ import ./svg
 // How long a job has to remove its files after Ctrl-C. There may be thousands, on a slow disk.
 const cleanup_time = 60s
 
-// The most spares, and the most random samples. A larger count is likely a slip that fills the
-// disk.
+// The most spares, and the most random samples, so that a mistyped count can't fill the disk.
 const max_count = 10_000
 
 // Makes machine-readable answer sheets from the description of an exam.
@@ -240,8 +239,7 @@ fn run(options: Options) {
   Console.print(job.summary())
 }
 
-// A count that's too large even to be read is a wrong option, but its message still gives the
-// limit.
+// A count that's too large to read is a wrong option, but its message still gives the limit.
 fn with_limit(error: cli.Error) -> cli.Error {
   if error.reason is not :invalid or "{error.name}" is not "--spares" | "--samples" { return error }
   limit = system.unquoted_line(max_count.with_commas())

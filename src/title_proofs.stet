@@ -51,14 +51,10 @@ proof fn arrangements_line_up(a: Exam, b: Exam, one: Template, other: Template) 
 
   if arrange(a, one) returns first and arrange(b, other) returns second {
     prove shape_blocks(a) == shape_blocks(b)
-    prove one.printable == other.printable
     prove first.columns == second.columns
     prove free_space(one, first.columns) == free_space(other, second.columns)
-    prove shape_items(a, shape_blocks(a), first.columns[0].width) returns _
-    prove shape_items(b, shape_blocks(b), second.columns[0].width) returns _
     if shape_items(a, shape_blocks(a), first.columns[0].width) returns items
         and shape_items(b, shape_blocks(b), second.columns[0].width) returns others {
-      prove items.size == others.size
       prove every at, item in items {
         item.block == others[at].block and item.block_top == others[at].block_top
       }
@@ -87,16 +83,15 @@ pub proof fn layouts_line_up(a: Exam, b: Exam) {
 
   claim if Layout(a) returns first and Layout(b) returns second { first.lines_up_with(second) }
 
+  // If one needed fewer digits for its page's number, those would have been enough for the other.
   if Layout(a) returns first and Layout(b) returns second {
-    spec m = first.template.page_number.groups.size
-    spec n = second.template.page_number.groups.size
-    turns_line_up(a, b, m)
-    turns_line_up(a, b, n)
-    prove not needs_more_than(a, m)
-    prove not needs_more_than(b, n)
-    prove if m < n { needs_more_than(b, m) }
-    prove if n < m { needs_more_than(a, n) }
-    prove m >= n
-    prove n >= m
+    spec digits = first.template.page_number.groups.size
+    spec other_digits = second.template.page_number.groups.size
+    turns_line_up(a, b, digits)
+    turns_line_up(a, b, other_digits)
+    prove not needs_more_than(a, digits) and not needs_more_than(b, other_digits)
+    prove if digits < other_digits { needs_more_than(b, digits) }
+    prove if other_digits < digits { needs_more_than(a, other_digits) }
+    prove digits == other_digits
   }
 }
