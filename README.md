@@ -7,7 +7,8 @@ student, a map of every bubble, a completed key, and filled samples for testing 
     tmp/main example/exam.json --students example/students.txt --out tmp/week14
 
 The output folder must be new or empty, and the folder above it must exist. An empty one is replaced,
-so it has to be your own, and can't be `.` or a link. It gets:
+so it has to be your own, and can't be `.` or a link. It loses its group and any access list, so to
+limit who can read the key, set those on the folder above. The output folder gets:
 
 | File | What it is |
 |-|-|
@@ -82,6 +83,7 @@ last student, or from the first set. If fewer than N numbers are free, the job s
 
 A job only knows the numbers that it's given, so make the spares with the exam's whole list. For a
 second pile, add the first pile's spares.csv to the end of the list, or its numbers will be used again.
+That job also remakes the first pile as students' sheets, so print only its `spares/`.
 
 ## Reprinting
 
