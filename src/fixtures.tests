@@ -1,4 +1,5 @@
-// Exams for the tests of several modules.
+// Exams for the tests of several modules. To write a new one, change what matters of a Quiz.
+import json
 
 pub const example: Str = embed "../example/exam.json"
 
@@ -8,24 +9,12 @@ pub fn example_with(before: Str, after: Str) -> Text {
   example.replace(before, after)
 }
 
-// An exam of one section, whose questions all have these fields and this answer.
-pub fn uniform_exam(paper: Str, count: Size, fields: Str, answer: Str) -> Text {
-  answers = List.filled(count, "\"{answer}\"").join(", ")
-  """
-    \{"title": "Quiz", "paper": "{paper}", "student_digits": 2,
-     "scanner": \{"bubble_mm": 4, "clearance_mm": 2, "margin_mm": 10, "mark_mm": 5},
-     "sections": [\{"title": "All", "questions": [
-       \{"count": {count}, {fields}, "answers": [{answers}]}]}]}
-    """
-}
-
-pub const four_options = `"type": "single", "options": 4`
-
 // The exam with more members, such as `"code": "7"`.
 pub fn with_members(exam: Str, members: Str) -> Text {
   exam.replace(`"paper"`, members + `, "paper"`)
 }
 
+// This one has a code, three sets and every kind of question.
 pub const quiz_in_sets: Str = """
   \{"title": "Quiz", "code": "0214", "sets": ["A", "B", "C"], "paper": "A4", "student_digits": 3,
    "scanner": \{"bubble_mm": 3.6, "clearance_mm": 1.2, "margin_mm": 10, "mark_mm": 5},
@@ -39,3 +28,61 @@ pub const quiz_in_sets: Str = """
      \{"type": "numeric", "count": 1, "digits": 2, "decimals": 1,
       "answers": \{"A": ["-12.5"], "B": ["3"], "C": ["0.5"]}}]}]}
   """
+
+// As it stands, this is two single-choice questions on A4, for students with three-digit numbers.
+pub data Quiz {
+  title: Text = "Quiz",
+  code: Text? = none,
+  sets: List<Text> = [],
+  paper: Text = "A4",
+  bubble_mm: F64 = 3.6,
+  clearance_mm: F64 = 1.2,
+  student_digits: Int = 3,
+  sections: List<Section> = [Section {}],
+}
+
+// Questions of one shape. A list of answers is repeated until each question has one.
+pub data Section {
+  title: Text = "Physics",
+  count: Size = 2,
+  shape: Text = `"type": "single", "options": 4`,
+  answers: List<Text> = ["B", "D", "A", "C"],
+  answers_by_set: List<(Text, List<Text>)> = [],  // A quiz in sets has these instead.
+}
+
+// One question in large bubbles on small paper, for students with two-digit numbers.
+pub const small_quiz = Quiz {
+  paper: "A5",
+  bubble_mm: 4.0,
+  clearance_mm: 2.0,
+  student_digits: 2,
+  sections: [Section { count: 1 }],
+}
+
+fn Section.json(self) -> Text {
+  answers = if @answers_by_set.is_empty() {
+    json.encode(@repeated(@answers))
+  } else {
+    json.encode(Map.of(@answers_by_set, ((set, list)) => (set, @repeated(list))))
+  }
+
+  questions = "[\{\"count\": {@count}, {@shape}, \"answers\": {answers}}]"
+  "\{\"title\": {json.quote(@title)}, \"questions\": {questions}}"
+}
+
+fn Section.repeated(self, answers: [Text]) -> List<Text> {
+  List.filled_by(@count, at => answers[at % answers.size])
+}
+
+// Returns the exam's file, with all of its titles on the first line.
+pub fn Quiz.json(self) -> Text {
+  sections = @sections.map(section => section.json()).join(", ")
+  code: Text = if @code is some(digits) { `"code": ` + json.quote(digits) + "," } else { "" }
+  sets: Text = if @sets.is_empty() { "" } else { `"sets": ` + json.encode(@sets) + "," }
+  """
+    \{"title": {json.quote(@title)}, "sections": [{sections}],
+     {code} {sets} "paper": "{@paper}", "student_digits": {@student_digits},
+     "scanner": \{"bubble_mm": {@bubble_mm}, "clearance_mm": {@clearance_mm},
+       "margin_mm": 10, "mark_mm": 5}}
+    """
+}

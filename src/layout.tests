@@ -1,5 +1,5 @@
 import ./bubble_map
-import ./fixtures { example, example_with, four_options, uniform_exam, with_members }
+import ./fixtures { Quiz, Section, example, example_with, small_quiz, with_members }
 
 fn lay_out(text: Str) -> Layout { Layout(exam.read(text)) }
 
@@ -12,18 +12,25 @@ test "a section's title and each new kind of question are announced" {
 
 test "a tenth page gets a second digit for its number" {
   (count, pages, digits) = each((10, 1, 1), (196, 9, 1), (197, 10, 2))
-  layout = lay_out(uniform_exam("120x160", count, four_options, "A"))
+  layout = lay_out(Quiz { ..small_quiz, paper: "120x160", sections: [Section { count }] }.json())
   expect (layout.page_count(), layout.template.page_number.groups.size) == (pages, digits)
 }
 
 test "a question that no column can hold stops the job" {
-  expect lay_out(uniform_exam("A5", 1, `"type": "single", "options": 26`, "Z")) fails Refusal {
+  wide = Section {
+    title: "All",
+    count: 1,
+    shape: `"type": "single", "options": 26`,
+    answers: ["Z"],
+  }
+
+  expect lay_out(Quiz { ..small_quiz, sections: [wide] }.json()) fails Refusal {
     reason: "All, question 1: it's too wide for a column of this paper, and can't be split",
   }
 
   rows = question.row_letters.bytes.map(row => "{Char(row)}-P").join(" ")
-  tall = uniform_exam("A5", 1, `"type": "matching", "rows": 15, "options": 11`, rows)
-  expect lay_out(tall) fails Refusal {
+  tall = Section { ..wide, shape: `"type": "matching", "rows": 15, "options": 11`, answers: [rows] }
+  expect lay_out(Quiz { ..small_quiz, sections: [tall] }.json()) fails Refusal {
     reason: "All, question 1: it's too tall for a column of this paper, and can't be split",
   }
 }

@@ -3,10 +3,10 @@ import json { Json }
 import server/scenarios {
   CommandResult, check_all_or_nothing, check_concurrent, read_file, run_command, write_file,
 }
-import ./fixtures { example, example_with, four_options, quiz_in_sets, uniform_exam, with_members }
+import ./fixtures { Quiz, Section, example, example_with, quiz_in_sets, small_quiz, with_members }
 
 fn with_tool(scene: fn()) {
-  quiz = uniform_exam("A5", 1, four_options, "B")
+  quiz = small_quiz.json()
   scenarios.run(main, autostart: false, files: [("exam.json", example), ("quiz.json", quiz)], scene)
 }
 
@@ -41,10 +41,9 @@ fn byline_of(path: Str) -> Text {
 
 test "the key has its answers and its page's number filled, and no student's" with scenarios {
   with_tool(() => {
-    write_file(
-      "quiz.json",
-      uniform_exam("A5", 1, `"type": "numeric", "digits": 2, "decimals": 1`, "-3.5"),
-    )
+    shape = `"type": "numeric", "digits": 2, "decimals": 1`
+    quiz = Quiz { ..small_quiz, sections: [Section { count: 1, shape, answers: ["-3.5"] }] }
+    write_file("quiz.json", quiz.json())
     expect run_command("quiz.json --out o").exit_code == 0
     expect filled_in("o/key-p1.svg").join(" ")
       == "p1-page-digit1-1 p1-q1-sign-minus p1-q1-digit1-0 p1-q1-digit2-3 p1-q1-decimal1-5"
@@ -56,7 +55,8 @@ test "the key has its answers and its page's number filled, and no student's" wi
 
 test "every page of a student's sheet has that number, and no answers" with scenarios {
   with_tool(() => {
-    write_file("quiz.json", uniform_exam("120x160", 60, four_options, "B"))
+    quiz = Quiz { ..small_quiz, paper: "120x160", sections: [Section { count: 60 }] }
+    write_file("quiz.json", quiz.json())
     write_file("class.txt", "07\n93\n")
     expect run_command("quiz.json --students class.txt --out o")
       == CommandResult { stdout: "60 questions on 2 pages, for 2 students\n" }
@@ -69,7 +69,8 @@ test "every page of a student's sheet has that number, and no answers" with scen
 
 test "the eleventh page isn't numbered as the first" with scenarios {
   with_tool(() => {
-    write_file("quiz.json", uniform_exam("120x160", 230, four_options, "B"))
+    quiz = Quiz { ..small_quiz, paper: "120x160", sections: [Section { count: 230 }] }
+    write_file("quiz.json", quiz.json())
     expect run_command("quiz.json --samples 0 --out o")
       == CommandResult { stdout: "230 questions on 11 pages, for 0 students\n" }
     expect filled_in("o/samples/blank-p01.svg") == ["p1-page-digit1-0", "p1-page-digit2-1"]
@@ -101,25 +102,14 @@ test "each sample comes with the reading that its drawing shows" with scenarios 
   })
 }
 
-// An exam of single-choice questions, with this many digits in a student's number.
-fn quiz_with_digits(paper: Str, count: Size, digits: Int) -> Text {
-  answers = List.filled_by(count, at => ["B", "D", "A", "C"][at % 4]).map(key => json.quote(key))
-  """
-    \{"title": "Quiz", "paper": "{paper}", "student_digits": {digits},
-     "scanner": \{"bubble_mm": 3.6, "clearance_mm": 1.2, "margin_mm": 10, "mark_mm": 5},
-     "sections": [\{"title": "Physics", "questions": [
-       \{"count": {count}, {four_options}, "answers": [{answers.join(", ")}]}]}]}
-    """
-}
-
 fn numbers_between(first: Int, last: Int, digits: Int) -> Text {
   List.filled_by(last - first + 1, at => "{(first + at).zero_pad(digits)}\n").join("")
 }
 
 // Runs a job with no list and then with this one. Its random samples have to carry these numbers on
 // every page, and be otherwise the same.
-fn check_samples(quiz: Str, students: Str, pages: Int, summary: Str, numbers: [Str]) {
-  write_file("quiz.json", quiz)
+fn check_samples(quiz: Quiz, students: Str, pages: Int, summary: Str, numbers: [Str]) {
+  write_file("quiz.json", quiz.json())
   write_file("class.txt", students)
   expect run_command("quiz.json --out plain").exit_code == 0
   expect run_command("quiz.json --students class.txt --out o") == CommandResult { stdout: summary }
@@ -142,7 +132,7 @@ fn check_samples(quiz: Str, students: Str, pages: Int, summary: Str, numbers: [S
 
 test "with no list, the random samples keep the numbers that they drew" with scenarios {
   with_tool(() => {
-    write_file("quiz.json", quiz_with_digits("A4", 2, digits: 3))
+    write_file("quiz.json", Quiz {}.json())
     expect run_command("quiz.json --out o")
       == CommandResult { stdout: "2 questions on 1 page, for 0 students\n" }
     for at, number in ["755", "171", "662"] {
@@ -155,7 +145,7 @@ test "with no list, the random samples keep the numbers that they drew" with sce
 test "a random sample passes over a whole class" with scenarios {
   with_tool(
     () => check_samples(
-      quiz_with_digits("A4", 2, digits: 3),
+      Quiz {},
       students: numbers_between(1, 600, digits: 3),
       pages: 1,
       summary: "2 questions on 1 page, for 600 students\n",
@@ -167,7 +157,7 @@ test "a random sample passes over a whole class" with scenarios {
 test "a random sample takes the first gap in an unsorted list, on every page" with scenarios {
   with_tool(
     () => check_samples(
-      quiz_with_digits("A5", 120, digits: 3),
+      Quiz { paper: "A5", sections: [Section { count: 120 }] },
       students: "174\n172\n171\n",
       pages: 2,
       summary: "120 questions on 2 pages, for 3 students\n",
@@ -179,7 +169,7 @@ test "a random sample takes the first gap in an unsorted list, on every page" wi
 test "a random sample's number goes round from all nines to all zeros" with scenarios {
   with_tool(
     () => check_samples(
-      quiz_with_digits("A4", 2, digits: 2),
+      Quiz { student_digits: 2 },
       students: "00\n" + numbers_between(75, 99, digits: 2),
       pages: 1,
       summary: "2 questions on 1 page, for 26 students\n",
@@ -191,7 +181,7 @@ test "a random sample's number goes round from all nines to all zeros" with scen
 test "random samples share the only number that's left" with scenarios {
   with_tool(
     () => check_samples(
-      quiz_with_digits("A4", 2, digits: 1),
+      Quiz { student_digits: 1 },
       students: numbers_between(0, 3, digits: 1) + numbers_between(5, 9, digits: 1),
       pages: 1,
       summary: "2 questions on 1 page, for 9 students\n",
@@ -203,7 +193,7 @@ test "random samples share the only number that's left" with scenarios {
 test "if every number is listed, a random sample has answers but no number" with scenarios {
   with_tool(
     () => check_samples(
-      quiz_with_digits("A4", 2, digits: 1),
+      Quiz { student_digits: 1 },
       students: numbers_between(0, 9, digits: 1),
       pages: 1,
       summary: "2 questions on 1 page, for 10 students\n",
@@ -214,7 +204,7 @@ test "if every number is listed, a random sample has answers but no number" with
 
 test "every sheet has just the exam's code filled, even the blank and the full one" with scenarios {
   with_tool(() => {
-    write_file("quiz.json", with_members(quiz_with_digits("A4", 2, digits: 3), `"code": "7"`))
+    write_file("quiz.json", Quiz { code: "7" }.json())
     write_file("class.txt", "001\n")
     expect run_command("quiz.json --students class.txt --out o")
       == CommandResult { stdout: "2 questions on 1 page, for 1 student\n" }
@@ -327,42 +317,22 @@ test "the blank sample has no set, the full one has all, and a random one has on
   })
 }
 
-// A section of single-choice questions. `choose` takes the positions of a set and of a question.
-fn section_in_sets(title: Str, count: Size, sets: [Str], choose: fn(Int, Int) -> Str) -> Text {
-  var answers = Map<Text, List<Text>>()
-  for key, set in sets {
-    answers[set] = List.filled_by(count, at => "{choose(key, at)}")
-  }
-
-  """
-    \{"title": "{title}", "questions": [
-      \{"count": {count}, {four_options}, "answers": {json.encode(answers)}}]}
-    """
-}
-
-fn exam_of(members: Str, sections: [Text]) -> Text {
-  """
-    \{{members}, "sections": [{sections.join(", ")}],
-     "scanner": \{"bubble_mm": 3.6, "clearance_mm": 1.2, "margin_mm": 10, "mark_mm": 5}}
-    """
-}
-
 test "180 questions stay on one page, with a code and four sets" with scenarios {
   subjects = ["Physics", "Chemistry", "Botany", "Zoology"]
-  sections = List.filled_by(
-    4,
-    subject => section_in_sets(
-      subjects[subject],
-      45,
-      ["P", "Q", "R", "S"],
-      (key, at) => ["A", "B", "C", "D"][(subject + key + at) % 4],
-    ),
-  )
-  members = `"title": "NEET Practice Test 14", "code": "2714", "sets": ["P", "Q", "R", "S"], `
-    + `"paper": "A4", "student_digits": 8`
+  sets: List<Text> = ["P", "Q", "R", "S"]
+  letters: List<Text> = ["A", "B", "C", "D"]
+  sections = List.filled_by(4, subject => Section {
+    title: subjects[subject],
+    count: 45,
+    answers_by_set: List.filled_by(4, key => {
+      (sets[key], List.filled_by(4, at => letters[(subject + key + at) % 4]))
+    }),
+  })
+
+  quiz = Quiz { title: "NEET Practice Test 14", code: "2714", sets, student_digits: 8, sections }
 
   with_tool(() => {
-    write_file("quiz.json", exam_of(members, sections))
+    write_file("quiz.json", quiz.json())
     write_file("class.txt", numbers_between(27_000_001, 27_000_005, digits: 8))
     expect run_command("quiz.json --students class.txt --out o")
       == CommandResult { stdout: "180 questions on 1 page, in 4 sets, for 5 students\n" }
@@ -374,11 +344,16 @@ test "180 questions stay on one page, with a code and four sets" with scenarios 
   })
 }
 
+// Its answers aren't written in the order of its sets.
+const two_pages_in_sets = Quiz {
+  sets: ["X", "W"],
+  paper: "A5",
+  sections: [Section { count: 120, answers_by_set: [("W", ["D"]), ("X", ["A"])] }],
+}
+
 test "the set is on every page, and needs no code" with scenarios {
-  section = section_in_sets("Physics", 120, ["W", "X"], (key, _) => ["D", "A"][key])
-  members = `"title": "Quiz", "sets": ["X", "W"], "paper": "A5", "student_digits": 3`
   with_tool(() => {
-    write_file("quiz.json", exam_of(members, [section]))
+    write_file("quiz.json", two_pages_in_sets.json())
     write_file("class.txt", "001\n002\n003\n")
     expect run_command("quiz.json --students class.txt --out o")
       == CommandResult { stdout: "120 questions on 2 pages, in 2 sets, for 3 students\n" }
@@ -423,10 +398,8 @@ test "spares count down from the top, and take the sets after the last student's
 }
 
 test "a spare has its number and set on every page, and no answers" with scenarios {
-  section = section_in_sets("Physics", 120, ["W", "X"], (key, _) => ["D", "A"][key])
-  members = `"title": "Quiz", "sets": ["X", "W"], "paper": "A5", "student_digits": 3`
   with_tool(() => {
-    write_file("quiz.json", exam_of(members, [section]))
+    write_file("quiz.json", two_pages_in_sets.json())
     write_file("class.txt", "001\n002\n003\n")
     expect run_command("quiz.json --students class.txt --spares 1 --out o") == CommandResult {
       stdout: "120 questions on 2 pages, in 2 sets, for 3 students and 1 spare\n",
@@ -440,7 +413,7 @@ test "a spare has its number and set on every page, and no answers" with scenari
 
 test "without sets, spares.csv has just the numbers" with scenarios {
   with_tool(() => {
-    write_file("quiz.json", with_members(quiz_with_digits("A4", 2, digits: 3), `"code": "7"`))
+    write_file("quiz.json", Quiz { code: "7" }.json())
     write_file("class.txt", "001\n")
     expect run_command("quiz.json --students class.txt --spares 2 --out o")
       == CommandResult { stdout: "2 questions on 1 page, for 1 student and 2 spares\n" }
@@ -495,7 +468,7 @@ test "a count over 10,000 stops the job" with scenarios {
   option = each("--spares", "--samples")
   count = each(10_001, 2_700_141)
   with_tool(() => {
-    write_file("quiz.json", quiz_titled("Quiz", "Physics", "Chemistry"))
+    write_file("quiz.json", Quiz { student_digits: 7 }.json())
     expect run_command("quiz.json {option} {count} --out o")
       == stopped(1, "{option}: {count} is over the limit of 10,000")
     expect read_file("o/map.json") is none
@@ -583,38 +556,29 @@ test "a reprint with reworded titles is read by the first job's map" with scenar
   })
 }
 
-// Sixteen questions, of which twelve are in the first section. The titles are written as in JSON.
-fn quiz_titled(title: Str, first: Str, second: Str) -> Text {
-  sections = [(first, 12), (second, 4)].map(((name, count)) => {
-    answers = json.encode(List.filled_by(count, at => "{["A", "B", "C", "D"][at % 4]}"))
-    """
-      \{"title": "{name}", "questions": [\{"count": {count}, {four_options}, "answers": {answers}}]}
-      """
-  })
-
-  exam_of("\"title\": \"{title}\", \"paper\": \"A4\", \"student_digits\": 7", sections)
+fn two_sections(first: Str, second: Str) -> List<Section> {
+  [Section { title: first, count: 12 }, Section { title: second, count: 4 }]
 }
+
+const titled = Quiz { student_digits: 7, sections: two_sections("Physics", "Chemistry") }
 
 test "a title that doesn't fit at half size stops the job" with scenarios {
   long = "Chemistry: this section has four questions on chemical bonding and thermodynamics, "
     + "each with one correct option, and a wrong answer loses one mark"
   (quiz, fault) = each(
     (
-      quiz_titled("Quiz", "Physics", long),
+      Quiz { ..titled, sections: two_sections("Physics", long) },
       "the title of section 2, \"{long}\", is too long for a column",
     ),
     (
-      quiz_titled("Quiz", long, long),
+      Quiz { ..titled, sections: two_sections(long, long) },
       "the title of section 1, \"{long}\", is too long for a column",
     ),
-    (
-      quiz_titled("{long}. {long}", "Physics", "Chemistry"),
-      "the exam's title is too long for this paper",
-    ),
+    (Quiz { ..titled, title: "{long}. {long}" }, "the exam's title is too long for this paper"),
   )
 
   with_tool(() => {
-    write_file("quiz.json", quiz)
+    write_file("quiz.json", quiz.json())
     expect run_command("quiz.json --out o")
       == stopped(1, "quiz.json: {fault}, even on two lines at half size")
     expect read_file("o/map.json") is none
@@ -622,9 +586,11 @@ test "a title that doesn't fit at half size stops the job" with scenarios {
 }
 
 test "a line break in a title prints as a space" with scenarios {
+  spaces = Quiz { ..titled, sections: two_sections("Physics Paper 1", "Part Two") }.json()
+  pasted = spaces.replace(" Paper", `\u000bPaper`).replace(" Two", `\u2028Two`)
   with_tool(() => {
-    write_file("pasted.json", quiz_titled("Quiz", `Physics\u000bPaper 1`, `Part\u2028Two`))
-    write_file("spaces.json", quiz_titled("Quiz", "Physics Paper 1", "Part Two"))
+    write_file("pasted.json", pasted)
+    write_file("spaces.json", spaces)
     for job in ["pasted.json --out o", "spaces.json --out spaces"] {
       expect run_command(job)
         == CommandResult { stdout: "16 questions on 1 page, for 0 students\n" }
@@ -646,8 +612,8 @@ test "a line break in a title prints as a space" with scenarios {
 
 test "a control character in a title stops the job" with scenarios {
   (quiz, place) = each(
-    (quiz_titled(`Quiz\u0001One`, "Physics", "Chemistry"), "title"),
-    (quiz_titled("Quiz", "Physics", `Chemistry\uffff`), "sections[1].title"),
+    (titled.json().replace("Quiz", `Quiz\u0001One`), "title"),
+    (titled.json().replace("Chemistry", `Chemistry\uffff`), "sections[1].title"),
   )
 
   with_tool(() => {
@@ -715,7 +681,8 @@ test "an earlier job's folder is left alone" with scenarios {
 
 test "two jobs at once never mix their files" with scenarios {
   with_tool(() => {
-    write_file("other.json", uniform_exam("A4", 2, four_options, "C"))
+    other = Quiz { ..small_quiz, paper: "A4", sections: [Section { answers: ["C"] }] }
+    write_file("other.json", other.json())
     check_concurrent("quiz.json --out o", "other.json --out o", busy: ["busy"])
   })
 }

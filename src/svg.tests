@@ -1,37 +1,36 @@
 import json
 import ./bubble_map
 import ./exam
-import ./fixtures { four_options, uniform_exam }
+import ./fixtures { Quiz, Section, small_quiz }
 import ./refusal { Refusal }
 
-// A quiz whose own title and section's title are both this one.
-fn quiz_titled(title: Str) -> Text {
-  quiz = uniform_exam("A4", 1, four_options, "A")
-  quiz.replace(`"All"`, `"Quiz"`).replace(`"Quiz"`, json.quote(title))
+// Reads a quiz whose own title and section's title are both this one.
+fn read_titled(title: Str) -> exam.Exam {
+  quiz = Quiz { ..small_quiz, title, paper: "A4", sections: [Section { title, count: 1 }] }
+  exam.read(quiz.json())
 }
 
-fn page_of(quiz: Str) -> Text {
-  draw_page(Layout(exam.read(quiz)), 0, Sheet { name: "blank", byline: "Blank" })
+fn page_of(title: Str) -> Text {
+  draw_page(Layout(read_titled(title)), 0, Sheet { name: "blank", byline: "Blank" })
 }
 
 // The page has the character in both titles, or has a space for it, or else the job stops.
 fn check_title_with(char: Char) {
   title: Text = "A{char}B"
-  quiz = quiz_titled(title)
   match Int(char) {
-    0x9..=0xd | 0x85 | 0x2028 | 0x2029 => expect page_of(quiz) == page_of(quiz_titled("A B"))
+    0x9..=0xd | 0x85 | 0x2028 | 0x2029 => expect page_of(title) == page_of("A B")
     0..=0x1f | 0x7f..=0x9f | 0xfffe | 0xffff => {
-      expect page_of(quiz) fails Refusal { .. }
+      expect page_of(title) fails Refusal { .. }
       return
     }
     else => {
       escaped: Html = "{title}"
-      expect page_of(quiz).count(">{escaped.text()}</text>") == 2
-      expect char == '\u{fffd}' or not page_of(quiz).contains("\u{fffd}")
+      expect page_of(title).count(">{escaped.text()}</text>") == 2
+      expect char == '\u{fffd}' or not page_of(title).contains("\u{fffd}")
     }
   }
 
-  described = exam.read(quiz)
+  described = read_titled(title)
   map = json.parse(bubble_map.encode(described.title, Layout(described)))
   expect map.at("title").decode<Text>() == title
 }
