@@ -1,65 +1,48 @@
 // These tests run the real main on a simulated machine.
-import json { Json }
+import json
 import server/scenarios {
-  CommandResult, check_all_or_nothing, check_concurrent, read_file, run_command, write_file,
+  check_all_or_nothing, check_concurrent, read_file, run_command, write_file,
 }
 import ./fixtures { Quiz, Section, example, example_with, quiz_in_sets, small_quiz, with_members }
-
-fn with_tool(scene: fn()) {
-  quiz = small_quiz.json()
-  scenarios.run(main, autostart: false, files: [("exam.json", example), ("quiz.json", quiz)], scene)
+import ./jobs/output {
+  byline_of, filled_in, ids_in, made, place_of, places_in, stopped, text_of, titles_in, values_in,
 }
 
-fn stopped(exit_code: u8, message: Str) -> CommandResult {
-  CommandResult { exit_code, stderr: "bubblesheet: {message}\n" }
+// Plays the scene on a machine that has this exam in exam.json, and any students in class.txt.
+pub fn with_tool(exam: Str, students: Str? = none, scene: fn()) {
+  scenarios.run(main, autostart: false, files: [("exam.json", exam)], () => {
+    if students is some(list) { write_file("class.txt", list) }
+    scene()
+  })
 }
 
 test "the map lists the student's, the page's and the questions' bubbles" with scenarios {
-  with_tool(() => {
-    expect run_command("quiz.json --out o").exit_code == 0
-    map = json.parse(read_file("o/map.json") else panic("there's a map"))
-    entries = map.at("bubbles").list(entry => entry.json())
+  with_tool(small_quiz.json(), () => {
+    expect run_command("exam.json --out o").exit_code == 0
+    entries = json.parse(text_of("o/map.json")).at("bubbles").list(entry => entry.json())
     expect entries.size == 20 + 10 + 4
     expect entries[31]
       == `{"id":"p1-q1-choice-B","page":1,"field":"q1","group":"choice","value":"B","x":2210,"y":11800}`
   })
 }
 
-// Returns the ids of the circles that are drawn black.
-fn filled_in(path: Str) -> List<Text> {
-  drawing = read_file(path) else panic("the page was written")
-  drawing.lines()
-    .filter(line => line.starts_with("<circle") and line.contains(`fill="black"`))
-    .filter_map(line => line.split('"').get(1).map(id => "{id}"))
-}
-
-fn byline_of(path: Str) -> Text {
-  drawing = read_file(path) else panic("the page was written")
-  line = drawing.split('>').first_where(part => part.contains(" · Page ")) else panic("it has one")
-  line.trim_suffix("</text")
-}
-
 test "the key has its answers and its page's number filled, and no student's" with scenarios {
-  with_tool(() => {
-    shape = `"type": "numeric", "digits": 2, "decimals": 1`
-    quiz = Quiz { ..small_quiz, sections: [Section { count: 1, shape, answers: ["-3.5"] }] }
-    write_file("quiz.json", quiz.json())
-    expect run_command("quiz.json --out o").exit_code == 0
+  shape = `"type": "numeric", "digits": 2, "decimals": 1`
+  quiz = Quiz { ..small_quiz, sections: [Section { count: 1, shape, answers: ["-3.5"] }] }
+  with_tool(quiz.json(), () => {
+    expect run_command("exam.json --out o").exit_code == 0
     expect filled_in("o/key-p1.svg").join(" ")
       == "p1-page-digit1-1 p1-q1-sign-minus p1-q1-digit1-0 p1-q1-digit2-3 p1-q1-decimal1-5"
 
-    reading = json.parse(read_file("o/key.json") else panic("there's a reading"))
-    expect reading.at("filled").decode<List<Text>>() == filled_in("o/key-p1.svg")
+    expect ids_in("o/key.json") == filled_in("o/key-p1.svg")
   })
 }
 
 test "every page of a student's sheet has that number, and no answers" with scenarios {
-  with_tool(() => {
-    quiz = Quiz { ..small_quiz, paper: "120x160", sections: [Section { count: 60 }] }
-    write_file("quiz.json", quiz.json())
-    write_file("class.txt", "07\n93\n")
-    expect run_command("quiz.json --students class.txt --out o")
-      == CommandResult { stdout: "60 questions on 2 pages, for 2 students\n" }
+  quiz = Quiz { ..small_quiz, paper: "120x160", sections: [Section { count: 60 }] }
+  with_tool(quiz.json(), students: "07\n93\n", () => {
+    expect run_command("exam.json --students class.txt --out o")
+      == made("60 questions on 2 pages, for 2 students")
     expect filled_in("o/sheets/07-p1.svg")
       == ["p1-student-digit1-0", "p1-student-digit2-7", "p1-page-digit1-1"]
     expect filled_in("o/sheets/93-p2.svg")
@@ -68,11 +51,10 @@ test "every page of a student's sheet has that number, and no answers" with scen
 }
 
 test "the eleventh page isn't numbered as the first" with scenarios {
-  with_tool(() => {
-    quiz = Quiz { ..small_quiz, paper: "120x160", sections: [Section { count: 230 }] }
-    write_file("quiz.json", quiz.json())
-    expect run_command("quiz.json --samples 0 --out o")
-      == CommandResult { stdout: "230 questions on 11 pages, for 0 students\n" }
+  quiz = Quiz { ..small_quiz, paper: "120x160", sections: [Section { count: 230 }] }
+  with_tool(quiz.json(), () => {
+    expect run_command("exam.json --samples 0 --out o")
+      == made("230 questions on 11 pages, for 0 students")
     expect filled_in("o/samples/blank-p01.svg") == ["p1-page-digit1-0", "p1-page-digit2-1"]
     expect filled_in("o/samples/blank-p10.svg") == ["p10-page-digit1-1", "p10-page-digit2-0"]
     expect filled_in("o/samples/blank-p11.svg") == ["p11-page-digit1-1", "p11-page-digit2-1"]
@@ -80,21 +62,19 @@ test "the eleventh page isn't numbered as the first" with scenarios {
 }
 
 test "a bad student number stops the job" with scenarios {
-  with_tool(() => {
-    write_file("class.txt", "07\n..\n")
-    expect run_command("quiz.json --students class.txt --out o")
+  with_tool(small_quiz.json(), students: "07\n..\n", () => {
+    expect run_command("exam.json --students class.txt --out o")
       == stopped(1, `class.txt: line 2: ".." isn't a 2-digit number`)
     expect read_file("o/sheets/07-p1.svg") is none
   })
 }
 
 test "each sample comes with the reading that its drawing shows" with scenarios {
-  with_tool(() => {
-    expect run_command("quiz.json --samples 1 --out o").exit_code == 0
+  with_tool(small_quiz.json(), () => {
+    expect run_command("exam.json --samples 1 --out o").exit_code == 0
     for (name, count) in [("blank", 1), ("full", 25), ("random1", 4)] {
-      reading = json.parse(read_file("o/samples/{name}.json") else panic("there's a reading"))
       filled = filled_in("o/samples/{name}-p1.svg")
-      expect reading.at("filled").decode<List<Text>>() == filled
+      expect ids_in("o/samples/{name}.json") == filled
       expect filled.size == count
     }
 
@@ -109,130 +89,112 @@ fn numbers_between(first: Int, last: Int, digits: Int) -> Text {
 // Runs a job with no list and then with this one. Its random samples have to carry these numbers on
 // every page, and be otherwise the same.
 fn check_samples(quiz: Quiz, students: Str, pages: Int, summary: Str, numbers: [Str]) {
-  write_file("quiz.json", quiz.json())
-  write_file("class.txt", students)
-  expect run_command("quiz.json --out plain").exit_code == 0
-  expect run_command("quiz.json --students class.txt --out o") == CommandResult { stdout: summary }
+  with_tool(quiz.json(), students, () => {
+    expect run_command("exam.json --out plain").exit_code == 0
+    expect run_command("exam.json --students class.txt --out o") == made(summary)
 
-  for at, number in numbers {
-    name = "samples/random{at + 1}"
-    var on_all_pages = List<Text>()
-    for page in 1..=pages {
-      filled = filled_in("o/{name}-p{page}.svg")
-      student = List.filled_by(number.size, i => "p{page}-student-digit{i + 1}-{Char(number[i])}")
-      others = filled_in("plain/{name}-p{page}.svg").filter(id => not id.contains("-student-"))
-      expect filled == student + others
-      on_all_pages.extend(filled)
+    for at, number in numbers {
+      name = "samples/random{at + 1}"
+      var on_all_pages = List<Text>()
+      for page in 1..=pages {
+        filled = filled_in("o/{name}-p{page}.svg")
+        student = List.filled_by(number.size, i => "p{page}-student-digit{i + 1}-{Char(number[i])}")
+        others = filled_in("plain/{name}-p{page}.svg").filter(id => not id.contains("-student-"))
+        expect filled == student + others
+        on_all_pages.extend(filled)
+      }
+
+      expect ids_in("o/{name}.json") == on_all_pages
     }
-
-    reading = json.parse(read_file("o/{name}.json") else panic("there's a reading"))
-    expect reading.at("filled").decode<List<Text>>() == on_all_pages
-  }
+  })
 }
 
 test "with no list, the random samples keep the numbers that they drew" with scenarios {
-  with_tool(() => {
-    write_file("quiz.json", Quiz {}.json())
-    expect run_command("quiz.json --out o")
-      == CommandResult { stdout: "2 questions on 1 page, for 0 students\n" }
+  with_tool(Quiz {}.json(), () => {
+    expect run_command("exam.json --out o") == made("2 questions on 1 page, for 0 students")
     for at, number in ["755", "171", "662"] {
-      digits = filled_in("o/samples/random{at + 1}-p1.svg").filter(id => id.contains("-student-"))
-      expect digits.map(id => id.last_bytes(1)).join("") == number
+      expect values_in("o/samples/random{at + 1}-p1.svg", "student") == number
     }
   })
 }
 
 test "a random sample passes over a whole class" with scenarios {
-  with_tool(
-    () => check_samples(
-      Quiz {},
-      students: numbers_between(1, 600, digits: 3),
-      pages: 1,
-      summary: "2 questions on 1 page, for 600 students\n",
-      numbers: ["755", "601", "662"],
-    )
+  check_samples(
+    Quiz {},
+    students: numbers_between(1, 600, digits: 3),
+    pages: 1,
+    summary: "2 questions on 1 page, for 600 students",
+    numbers: ["755", "601", "662"],
   )
 }
 
 test "a random sample takes the first gap in an unsorted list, on every page" with scenarios {
-  with_tool(
-    () => check_samples(
-      Quiz { paper: "A5", sections: [Section { count: 120 }] },
-      students: "174\n172\n171\n",
-      pages: 2,
-      summary: "120 questions on 2 pages, for 3 students\n",
-      numbers: ["755", "173", "662"],
-    )
+  check_samples(
+    Quiz { paper: "A5", sections: [Section { count: 120 }] },
+    students: "174\n172\n171\n",
+    pages: 2,
+    summary: "120 questions on 2 pages, for 3 students",
+    numbers: ["755", "173", "662"],
   )
 }
 
 test "a random sample's number goes round from all nines to all zeros" with scenarios {
-  with_tool(
-    () => check_samples(
-      Quiz { student_digits: 2 },
-      students: "00\n" + numbers_between(75, 99, digits: 2),
-      pages: 1,
-      summary: "2 questions on 1 page, for 26 students\n",
-      numbers: ["01", "17", "66"],
-    )
+  check_samples(
+    Quiz { student_digits: 2 },
+    students: "00\n" + numbers_between(75, 99, digits: 2),
+    pages: 1,
+    summary: "2 questions on 1 page, for 26 students",
+    numbers: ["01", "17", "66"],
   )
 }
 
 test "random samples share the only number that's left" with scenarios {
-  with_tool(
-    () => check_samples(
-      Quiz { student_digits: 1 },
-      students: numbers_between(0, 3, digits: 1) + numbers_between(5, 9, digits: 1),
-      pages: 1,
-      summary: "2 questions on 1 page, for 9 students\n",
-      numbers: ["4", "4", "4"],
-    )
+  check_samples(
+    Quiz { student_digits: 1 },
+    students: numbers_between(0, 3, digits: 1) + numbers_between(5, 9, digits: 1),
+    pages: 1,
+    summary: "2 questions on 1 page, for 9 students",
+    numbers: ["4", "4", "4"],
   )
 }
 
 test "if every number is listed, a random sample has answers but no number" with scenarios {
-  with_tool(
-    () => check_samples(
-      Quiz { student_digits: 1 },
-      students: numbers_between(0, 9, digits: 1),
-      pages: 1,
-      summary: "2 questions on 1 page, for 10 students\n",
-      numbers: ["", "", ""],
-    )
+  check_samples(
+    Quiz { student_digits: 1 },
+    students: numbers_between(0, 9, digits: 1),
+    pages: 1,
+    summary: "2 questions on 1 page, for 10 students",
+    numbers: ["", "", ""],
   )
 }
 
 test "every sheet has just the exam's code filled, even the blank and the full one" with scenarios {
-  with_tool(() => {
-    write_file("quiz.json", Quiz { code: "7" }.json())
-    write_file("class.txt", "001\n")
-    expect run_command("quiz.json --students class.txt --out o")
-      == CommandResult { stdout: "2 questions on 1 page, for 1 student\n" }
+  with_tool(Quiz { code: "7" }.json(), students: "001\n", () => {
+    expect run_command("exam.json --students class.txt --out o")
+      == made("2 questions on 1 page, for 1 student")
     for name in ["key", "sheets/001", "samples/blank", "samples/full", "samples/random1"] {
       expect filled_in("o/{name}-p1.svg").filter(id => id.contains("-exam-"))
         == ["p1-exam-digit1-7"]
     }
 
-    expect read_file("o/key.json") is some(reading) and reading.contains("p1-exam-digit1-7")
-    expect read_file("o/map.json") is some(map) and not map.contains(`"set"`)
+    expect text_of("o/key.json").contains("p1-exam-digit1-7")
+    expect not text_of("o/map.json").contains(`"set"`)
     expect read_file("o/sets.csv") is none
     expect byline_of("o/samples/blank-p1.svg") == "Fill in your number · Page 1 of 1"
   })
 }
 
 test "each set has a key, in place of the only one" with scenarios {
-  with_tool(() => {
-    write_file("quiz.json", quiz_in_sets)
-    expect run_command("quiz.json --out o")
-      == CommandResult { stdout: "5 questions on 1 page, in 3 sets, for 0 students\n" }
+  with_tool(quiz_in_sets, () => {
+    expect run_command("exam.json --out o")
+      == made("5 questions on 1 page, in 3 sets, for 0 students")
     expect filled_in("o/key-B-p1.svg").map(id => id.trim_prefix("p1-")).join(" ")
       == "page-digit1-1 exam-digit1-0 exam-digit2-2 exam-digit3-1 exam-digit4-4 set-choice-B "
         + "q1-choice-D q2-choice-B q3-choice-B q3-choice-D q4-rowA-R q4-rowB-P q4-rowB-Q "
         + "q5-sign-plus q5-digit1-0 q5-digit2-3 q5-decimal1-0"
 
     for set in ["A", "B", "C"] {
-      reading = json.parse(read_file("o/key-{set}.json") else panic("there's a reading"))
-      expect reading.at("filled").decode<List<Text>>() == filled_in("o/key-{set}-p1.svg")
+      expect ids_in("o/key-{set}.json") == filled_in("o/key-{set}-p1.svg")
       expect byline_of("o/key-{set}-p1.svg") == "ANSWER KEY · Set {set} · Page 1 of 1"
     }
 
@@ -241,36 +203,27 @@ test "each set has a key, in place of the only one" with scenarios {
 }
 
 test "a fault in a set's answers stops the job, even if nobody gets that set" with scenarios {
-  with_tool(() => {
-    write_file("class.txt", "101\n")
-    write_file("quiz.json", quiz_in_sets.replace(`"0.5"`, `"0.25"`))
-    expect run_command("quiz.json --students class.txt --out o") == stopped(
+  with_tool(quiz_in_sets.replace(`"0.5"`, `"0.25"`), students: "101\n", () => {
+    expect run_command("exam.json --students class.txt --out o") == stopped(
       1,
-      `quiz.json: Physics, question 5, set C: its bubbles can't express "0.25": `
+      `exam.json: Physics, question 5, set C: its bubbles can't express "0.25": `
         + "it has too many digits after the point",
     )
 
-    write_file("quiz.json", quiz_in_sets.replace(`, "B": ["BD"]`, ""))
-    expect run_command("quiz.json --students class.txt --out o")
-      == stopped(1, "quiz.json: Physics, from question 3: set B has no answers")
+    write_file("exam.json", quiz_in_sets.replace(`, "B": ["BD"]`, ""))
+    expect run_command("exam.json --students class.txt --out o")
+      == stopped(1, "exam.json: Physics, from question 3: set B has no answers")
     expect read_file("o/map.json") is none
   })
 }
 
 const seating = "105\n101\n103 , A\n\n171\n102\n104\n"
 
-// Returns the filled values of the fields whose names begin this way.
-fn values_in(path: Str, field: Str) -> Text {
-  filled_in(path).filter(id => id.contains("-{field}")).map(id => id.last_bytes(1)).join("")
-}
-
 test "each student's sheet has the set that sets.csv gives, which reprints it" with scenarios {
-  with_tool(() => {
-    write_file("quiz.json", quiz_in_sets)
-    write_file("class.txt", seating)
+  with_tool(quiz_in_sets, students: seating, () => {
     for options in ["--students class.txt --out o", "--students o/sets.csv --out again"] {
-      expect run_command("quiz.json {options}")
-        == CommandResult { stdout: "5 questions on 1 page, in 3 sets, for 6 students\n" }
+      expect run_command("exam.json {options}")
+        == made("5 questions on 1 page, in 3 sets, for 6 students")
     }
 
     handout = "105,A\n101,B\n103,A\n171,B\n102,C\n104,A\n"
@@ -286,20 +239,16 @@ test "each student's sheet has the set that sets.csv gives, which reprints it" w
 }
 
 test "a student in an unknown set stops the job" with scenarios {
-  with_tool(() => {
-    write_file("quiz.json", quiz_in_sets)
-    write_file("class.txt", "101,A\n102,D\n")
-    expect run_command("quiz.json --students class.txt --out o")
+  with_tool(quiz_in_sets, students: "101,A\n102,D\n", () => {
+    expect run_command("exam.json --students class.txt --out o")
       == stopped(1, `class.txt: line 2: "D" isn't one of the sets A, B, C`)
     expect read_file("o/map.json") is none
   })
 }
 
 test "the blank sample has no set, the full one has all, and a random one has one" with scenarios {
-  with_tool(() => {
-    write_file("quiz.json", quiz_in_sets)
-    write_file("class.txt", seating)
-    expect run_command("quiz.json --students class.txt --out o").exit_code == 0
+  with_tool(quiz_in_sets, students: seating, () => {
+    expect run_command("exam.json --students class.txt --out o").exit_code == 0
     expected: List<(Str, Text, Str, Str)> = [
       ("blank", "", "", "Fill in your number and set"),
       ("full", "0123456789".repeat(3), "ABC", "SAMPLE full"),
@@ -331,16 +280,13 @@ test "180 questions stay on one page, with a code and four sets" with scenarios 
 
   quiz = Quiz { title: "NEET Practice Test 14", code: "2714", sets, student_digits: 8, sections }
 
-  with_tool(() => {
-    write_file("quiz.json", quiz.json())
-    write_file("class.txt", numbers_between(27_000_001, 27_000_005, digits: 8))
-    expect run_command("quiz.json --students class.txt --out o")
-      == CommandResult { stdout: "180 questions on 1 page, in 4 sets, for 5 students\n" }
+  with_tool(quiz.json(), students: numbers_between(27_000_001, 27_000_005, digits: 8), () => {
+    expect run_command("exam.json --students class.txt --out o")
+      == made("180 questions on 1 page, in 4 sets, for 5 students")
     expect List.filled_by(5, at => values_in("o/sheets/2700000{at + 1}-p1.svg", "set"))
       == ["P", "Q", "R", "S", "P"]
 
-    map = json.parse(read_file("o/map.json") else panic("there's a map"))
-    expect map.at("bubbles").items().count() == 854
+    expect places_in("o/map.json").size == 854
   })
 }
 
@@ -352,12 +298,10 @@ const two_pages_in_sets = Quiz {
 }
 
 test "the set is on every page, and needs no code" with scenarios {
-  with_tool(() => {
-    write_file("quiz.json", two_pages_in_sets.json())
-    write_file("class.txt", "001\n002\n003\n")
-    expect run_command("quiz.json --students class.txt --out o")
-      == CommandResult { stdout: "120 questions on 2 pages, in 2 sets, for 3 students\n" }
-    expect read_file("o/map.json") is some(map) and not map.contains(`"exam"`)
+  with_tool(two_pages_in_sets.json(), students: "001\n002\n003\n", () => {
+    expect run_command("exam.json --students class.txt --out o")
+      == made("120 questions on 2 pages, in 2 sets, for 3 students")
+    expect not text_of("o/map.json").contains(`"exam"`)
 
     for at, set in ["X", "W", "X"] {
       for page in 1..=2 {
@@ -375,35 +319,30 @@ test "the set is on every page, and needs no code" with scenarios {
 }
 
 test "spares count down from the top, and take the sets after the last student's" with scenarios {
-  with_tool(() => {
-    write_file("quiz.json", quiz_in_sets)
-    write_file("class.txt", seating)
-    expect run_command("quiz.json --students class.txt --spares 4 --out o")
-      == CommandResult { stdout: "5 questions on 1 page, in 3 sets, for 6 students and 4 spares\n" }
+  with_tool(quiz_in_sets, students: seating, () => {
+    expect run_command("exam.json --students class.txt --spares 4 --out o")
+      == made("5 questions on 1 page, in 3 sets, for 6 students and 4 spares")
     expect read_file("o/spares.csv") == "999,B\n998,C\n997,A\n996,B\n"
     expect byline_of("o/spares/998-p1.svg") == "Spare 998 · Set C · Page 1 of 1"
     expect filled_in("o/spares/998-p1.svg").map(id => id.trim_prefix("p1-")).join(" ")
       == "student-digit1-9 student-digit2-9 student-digit3-8 page-digit1-1 "
         + "exam-digit1-0 exam-digit2-2 exam-digit3-1 exam-digit4-4 set-choice-C"
 
-    expect run_command("quiz.json --students class.txt --spares 0 --out none")
-      == CommandResult { stdout: "5 questions on 1 page, in 3 sets, for 6 students\n" }
+    expect run_command("exam.json --students class.txt --spares 0 --out none")
+      == made("5 questions on 1 page, in 3 sets, for 6 students")
     expect read_file("none/spares.csv") is none
     for name in [
       "map.json", "sets.csv", "key-B-p1.svg", "sheets/104-p1.svg", "samples/blank-p1.svg",
     ] {
-      expect read_file("none/{name}") is some(text) and read_file("o/{name}") == text
+      expect text_of("none/{name}") == text_of("o/{name}")
     }
   })
 }
 
 test "a spare has its number and set on every page, and no answers" with scenarios {
-  with_tool(() => {
-    write_file("quiz.json", two_pages_in_sets.json())
-    write_file("class.txt", "001\n002\n003\n")
-    expect run_command("quiz.json --students class.txt --spares 1 --out o") == CommandResult {
-      stdout: "120 questions on 2 pages, in 2 sets, for 3 students and 1 spare\n",
-    }
+  with_tool(two_pages_in_sets.json(), students: "001\n002\n003\n", () => {
+    expect run_command("exam.json --students class.txt --spares 1 --out o")
+      == made("120 questions on 2 pages, in 2 sets, for 3 students and 1 spare")
 
     for page in ["o/spares/999-p1.svg", "o/spares/999-p2.svg"] {
       expect ["student", "set", "q"].map(field => values_in(page, field)) == ["999", "W", ""]
@@ -412,22 +351,18 @@ test "a spare has its number and set on every page, and no answers" with scenari
 }
 
 test "without sets, spares.csv has just the numbers" with scenarios {
-  with_tool(() => {
-    write_file("quiz.json", Quiz { code: "7" }.json())
-    write_file("class.txt", "001\n")
-    expect run_command("quiz.json --students class.txt --spares 2 --out o")
-      == CommandResult { stdout: "2 questions on 1 page, for 1 student and 2 spares\n" }
+  with_tool(Quiz { code: "7" }.json(), students: "001\n", () => {
+    expect run_command("exam.json --students class.txt --spares 2 --out o")
+      == made("2 questions on 1 page, for 1 student and 2 spares")
     expect read_file("o/spares.csv") == "999\n998\n" and read_file("o/sets.csv") is none
     expect byline_of("o/spares/999-p1.svg") == "Spare 999 · Page 1 of 1"
   })
 }
 
 test "with no list, the spares can take every number" with scenarios {
-  with_tool(() => {
-    write_file("quiz.json", quiz_in_sets.replace(`"student_digits": 3`, `"student_digits": 2`))
-    expect run_command("quiz.json --spares 100 --samples 0 --out o") == CommandResult {
-      stdout: "5 questions on 1 page, in 3 sets, for 0 students and 100 spares\n",
-    }
+  with_tool(quiz_in_sets.replace(`"student_digits": 3`, `"student_digits": 2`), () => {
+    expect run_command("exam.json --spares 100 --samples 0 --out o")
+      == made("5 questions on 1 page, in 3 sets, for 0 students and 100 spares")
 
     lines = List.filled_by(100, at => "{(99 - at).zero_pad(2)},{["A", "B", "C"][at % 3]}")
     expect read_file("o/spares.csv") == lines.join("\n") + "\n" and read_file("o/sets.csv") is none
@@ -441,9 +376,8 @@ test "with no list, the spares can take every number" with scenarios {
 // The samples draw 75, 17 and 66.
 test "a random sample keeps off the spares' numbers, or goes without one" with scenarios {
   (count, numbers) = each((23, ["75", "17", "66"]), (24, ["01", "17", "66"]), (98, ["", "", ""]))
-  with_tool(() => {
-    write_file("class.txt", "99\n00\n")
-    expect run_command("quiz.json --students class.txt --spares {count} --out o").exit_code == 0
+  with_tool(small_quiz.json(), students: "99\n00\n", () => {
+    expect run_command("exam.json --students class.txt --spares {count} --out o").exit_code == 0
     expect read_file("o/spares/99-p1.svg") is none
     for at, number in numbers {
       expect values_in("o/samples/random{at + 1}-p1.svg", "student") == number
@@ -456,9 +390,8 @@ test "too many spares stop the job" with scenarios {
     ("101", "2-digit numbers for 101 spares, with 100 free"),
     ("99 --students class.txt", "2-digit numbers for 99 spares, with 98 free"),
   )
-  with_tool(() => {
-    write_file("class.txt", "07\n93\n")
-    expect run_command("quiz.json --spares {options} --out o")
+  with_tool(small_quiz.json(), students: "07\n93\n", () => {
+    expect run_command("exam.json --spares {options} --out o")
       == stopped(1, "--spares: there aren't enough {shortage}")
     expect read_file("o/map.json") is none
   })
@@ -467,9 +400,8 @@ test "too many spares stop the job" with scenarios {
 test "a count over 10,000 stops the job" with scenarios {
   option = each("--spares", "--samples")
   count = each(10_001, 2_700_141)
-  with_tool(() => {
-    write_file("quiz.json", Quiz { student_digits: 7 }.json())
-    expect run_command("quiz.json {option} {count} --out o")
+  with_tool(Quiz { student_digits: 7 }.json(), () => {
+    expect run_command("exam.json {option} {count} --out o")
       == stopped(1, "{option}: {count} is over the limit of 10,000")
     expect read_file("o/map.json") is none
   })
@@ -493,35 +425,19 @@ test "a count too large for the machine gets the limit too, with its own exit co
     ),
   )
 
-  with_tool(() => {
-    expect run_command("quiz.json {options} --out o") == outcome
+  with_tool(small_quiz.json(), () => {
+    expect run_command("exam.json {options} --out o") == outcome
     expect read_file("o/map.json") is none
   })
 }
 
 test "a count of spares has to be a whole number from 0 up" with scenarios {
   count = each("two", "-1", "1.5", "1e2")
-  with_tool(() => {
-    outcome = run_command("quiz.json --spares {count} --out o")
+  with_tool(small_quiz.json(), () => {
+    outcome = run_command("exam.json --spares {count} --out o")
     expect outcome.exit_code == 2 and outcome.stderr.contains("--spares")
     expect read_file("o/map.json") is none
   })
-}
-
-data Place is Json { id: Text, x: Int, y: Int }
-
-fn place_of(id: Str, map: Str) -> (Int, Int) {
-  places = json.parse(map).at("bubbles").decode<List<Place>>()
-  place = places.first_where(place => place.id == id) else panic("it's in the map")
-  (place.x, place.y)
-}
-
-// Returns the lines of a page's titles, from the exam's own on.
-fn titles_in(path: Str) -> List<Text> {
-  drawing = read_file(path) else panic("the page was written")
-  drawing.split_text("<text")
-    .filter(part => part.contains(`font-weight="bold"`))
-    .filter_map(part => part.cut_text(`text-anchor="start">`).1.map(rest => "{rest.cut('<').0}"))
 }
 
 test "a reprint with reworded titles is read by the first job's map" with scenarios {
@@ -533,20 +449,17 @@ test "a reprint with reworded titles is read by the first job's map" with scenar
     .replace("Physics", "Physics (Paper 1)")
     .replace("Chemistry", "Chemistry: Physical and Inorganic")
 
-  with_tool(() => {
-    write_file("exam.json", first)
+  with_tool(first, students: "2700141\n", () => {
     write_file("edited.json", edited)
-    write_file("class.txt", "2700141\n")
     for job in ["exam.json --out o", "edited.json --out again"] {
       expect run_command("{job} --students class.txt")
-        == CommandResult { stdout: "39 questions on 1 page, for 1 student\n" }
+        == made("39 questions on 1 page, for 1 student")
     }
 
-    map = read_file("o/map.json") else panic("there's a map")
-    expect json.parse(map).at("bubbles").items().count() == 534
-    expect place_of("p1-q1-choice-A", map) == (1738, 10_180)
-    expect place_of("p1-q15-choice-A", map) == (5634, 15_940)
-    expect read_file("again/map.json") == map.replace(title, longer)
+    expect places_in("o/map.json").size == 534
+    expect place_of("p1-q1-choice-A", "o/map.json") == (1738, 10_180)
+    expect place_of("p1-q15-choice-A", "o/map.json") == (5634, 15_940)
+    expect read_file("again/map.json") == text_of("o/map.json").replace(title, longer)
     expect read_file("again/key.json") == read_file("o/key.json")
 
     for name in ["key", "sheets/2700141", "samples/blank", "samples/full", "samples/random1"] {
@@ -577,10 +490,9 @@ test "a title that doesn't fit at half size stops the job" with scenarios {
     (Quiz { ..titled, title: "{long}. {long}" }, "the exam's title is too long for this paper"),
   )
 
-  with_tool(() => {
-    write_file("quiz.json", quiz.json())
-    expect run_command("quiz.json --out o")
-      == stopped(1, "quiz.json: {fault}, even on two lines at half size")
+  with_tool(quiz.json(), () => {
+    expect run_command("exam.json --out o")
+      == stopped(1, "exam.json: {fault}, even on two lines at half size")
     expect read_file("o/map.json") is none
   })
 }
@@ -588,23 +500,20 @@ test "a title that doesn't fit at half size stops the job" with scenarios {
 test "a line break in a title prints as a space" with scenarios {
   spaces = Quiz { ..titled, sections: two_sections("Physics Paper 1", "Part Two") }.json()
   pasted = spaces.replace(" Paper", `\u000bPaper`).replace(" Two", `\u2028Two`)
-  with_tool(() => {
-    write_file("pasted.json", pasted)
+  with_tool(pasted, () => {
     write_file("spaces.json", spaces)
-    for job in ["pasted.json --out o", "spaces.json --out spaces"] {
-      expect run_command(job)
-        == CommandResult { stdout: "16 questions on 1 page, for 0 students\n" }
+    for job in ["exam.json --out o", "spaces.json --out spaces"] {
+      expect run_command(job) == made("16 questions on 1 page, for 0 students")
     }
 
     expect titles_in("o/key-p1.svg") == ["Quiz", "Physics Paper 1", "Part Two"]
-    expect read_file("o/map.json") is some(map)
-      and place_of("p1-q1-choice-A", map) == (1738, 10_180)
+    expect place_of("p1-q1-choice-A", "o/map.json") == (1738, 10_180)
     expect read_file("o/map.json") == read_file("spaces/map.json")
 
     samples = ["blank", "full", "random1", "random2", "random3"].map(name => "samples/{name}")
     for sheet in samples + ["key"] {
       for name in ["{sheet}-p1.svg", "{sheet}.json"] {
-        expect read_file("o/{name}") is some(text) and read_file("spaces/{name}") == text
+        expect text_of("o/{name}") == text_of("spaces/{name}")
       }
     }
   })
@@ -616,27 +525,24 @@ test "a control character in a title stops the job" with scenarios {
     (titled.json().replace("Chemistry", `Chemistry\uffff`), "sections[1].title"),
   )
 
-  with_tool(() => {
-    write_file("quiz.json", quiz)
-    expect run_command("quiz.json --out o") == stopped(
+  with_tool(quiz, () => {
+    expect run_command("exam.json --out o") == stopped(
       1,
-      "quiz.json: line 1: \"{place}\": can't have a control character, U+FFFE or U+FFFF",
+      "exam.json: line 1: \"{place}\": can't have a control character, U+FFFE or U+FFFF",
     )
     expect read_file("o/map.json") is none
   })
 }
 
 test "a title can't add markup to a sheet" with scenarios {
-  with_tool(() => {
-    write_file("exam.json", example_with("Physics", "<i>&"))
+  with_tool(example_with("Physics", "<i>&"), () => {
     expect run_command("exam.json --out o").exit_code == 0
-    expect read_file("o/key-p1.svg") is some(drawing) and drawing.contains(">&lt;i&gt;&amp;<")
+    expect text_of("o/key-p1.svg").contains(">&lt;i&gt;&amp;<")
   })
 }
 
 test "an answer that can't be expressed stops the job" with scenarios {
-  with_tool(() => {
-    write_file("exam.json", example_with("-0.75", "-100"))
+  with_tool(example_with("-0.75", "-100"), () => {
     expect run_command("exam.json --out o") == stopped(
       1,
       `exam.json: Mathematics, question 39: its bubbles can't express "-100": `
@@ -647,7 +553,7 @@ test "an answer that can't be expressed stops the job" with scenarios {
 }
 
 test "a missing input or option is reported" with scenarios {
-  with_tool(() => {
+  with_tool(example, () => {
     expect run_command("x --out o") == stopped(2, "x: no such file or folder")
     expect run_command("exam.json").exit_code == 2
     expect run_command("--help").stdout.contains("usage")
@@ -661,32 +567,33 @@ test "an option that's given twice stops the job" with scenarios {
     ("--samples", "1", "2"),
     ("--out", "a", "b"),
   )
-  with_tool(() => {
+  with_tool(small_quiz.json(), () => {
     write_file("morning.txt", "07\n")
     write_file("evening.txt", "93\n")
-    expect run_command("quiz.json {option} {first} {option} {second} --out o")
+    expect run_command("exam.json {option} {first} {option} {second} --out o")
       == stopped(2, "{option} was given twice (see --help)")
     expect read_file("o/map.json") is none
   })
 }
 
 test "an earlier job's folder is left alone" with scenarios {
-  with_tool(() => {
-    expect run_command("quiz.json --out o").exit_code == 0
+  with_tool(small_quiz.json(), () => {
+    expect run_command("exam.json --out o").exit_code == 0
     before = read_file("o/map.json")
-    expect run_command("exam.json --out o") == stopped(3, "can't make o: it already exists")
+    write_file("other.json", example)
+    expect run_command("other.json --out o") == stopped(3, "can't make o: it already exists")
     expect read_file("o/map.json") == before
   })
 }
 
 test "two jobs at once never mix their files" with scenarios {
-  with_tool(() => {
+  with_tool(small_quiz.json(), () => {
     other = Quiz { ..small_quiz, paper: "A4", sections: [Section { answers: ["C"] }] }
     write_file("other.json", other.json())
-    check_concurrent("quiz.json --out o", "other.json --out o", busy: ["busy"])
+    check_concurrent("exam.json --out o", "other.json --out o", busy: ["busy"])
   })
 }
 
 test "whatever fails, the folder is whole or absent" with scenarios {
-  with_tool(() => check_all_or_nothing("quiz.json --out o"))
+  with_tool(small_quiz.json(), () => check_all_or_nothing("exam.json --out o"))
 }
