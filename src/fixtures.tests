@@ -1,4 +1,4 @@
-// Exams for the tests of several modules. To write a new one, change what matters of a Quiz.
+// Exams and lists for the tests of several modules. A new exam is a Quiz with a few fields set.
 import json
 
 pub const example: Str = embed "../example/exam.json"
@@ -59,6 +59,13 @@ pub const small_quiz = Quiz {
   sections: [Section { count: 1 }],
 }
 
+// Its answers aren't written in the order of its sets.
+pub const two_pages_in_sets = Quiz {
+  sets: ["X", "W"],
+  paper: "A5",
+  sections: [Section { count: 120, answers_by_set: [("W", ["D"]), ("X", ["A"])] }],
+}
+
 fn Section.json(self) -> Text {
   answers = if @answers_by_set.is_empty() {
     json.encode(@repeated(@answers))
@@ -85,4 +92,12 @@ pub fn Quiz.json(self) -> Text {
      "scanner": \{"bubble_mm": {@bubble_mm}, "clearance_mm": {@clearance_mm},
        "margin_mm": 10, "mark_mm": 5}}
     """
+}
+
+// A list for `quiz_in_sets`. It has a blank line, and its third student names a set.
+pub const seating = "105\n101\n103 , A\n\n171\n102\n104\n"
+
+// Returns a list of students.
+pub fn numbers_between(first: Int, last: Int, digits: Int) -> Text {
+  List.filled_by(last - first + 1, at => "{(first + at).zero_pad(digits)}\n").join("")
 }
