@@ -39,10 +39,20 @@ test "a count too large for the machine gets the limit too, with its own exit co
 }
 
 test "a count of spares has to be a whole number from 0 up" with scenarios {
-  count = each("two", "-1", "1.5", "1e2")
+  count = each("two", "-1", "+1", "1.5", "1e2")
   with_tool(small_quiz.json(), () => {
-    outcome = run_command("exam.json --spares {count} --out o")
-    expect outcome.exit_code == 2 and outcome.stderr.contains("--spares")
+    expect run_command("exam.json --spares {count} --out o")
+      == stopped(2, "--spares must be a whole number from 0 to 10,000 (see --help)")
     expect read_file("o/map.json") is none
+  })
+}
+
+test "so does a count of samples, though it may have a plus sign" with scenarios {
+  with_tool(small_quiz.json(), () => {
+    expect run_command("exam.json --samples -1 --out o")
+      == stopped(2, "--samples must be a whole number from 0 to 10,000 (see --help)")
+    expect run_command("exam.json --samples 1.5 --out o")
+      == stopped(2, "--samples has to be an integer (see --help)")
+    expect run_command("exam.json --samples +1 --out o").exit_code == 0
   })
 }

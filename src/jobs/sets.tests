@@ -2,7 +2,9 @@
 import server/scenarios { read_file, run_command, write_file }
 import ../fixtures { Quiz, Section, numbers_between, quiz_in_sets, seating, two_pages_in_sets }
 import ../main { with_tool }
-import ./output { byline_of, filled_in, ids_in, made, places_in, stopped, text_of, values_in }
+import ./output {
+  byline_of, filled_in, ids_in, made, place_of, places_in, stopped, text_of, values_in,
+}
 
 test "every sheet has just the exam's code filled, even the blank and the full one" with scenarios {
   with_tool(Quiz { code: "7" }.json(), students: "001\n", () => {
@@ -77,6 +79,23 @@ test "a student in an unknown set stops the job" with scenarios {
     expect run_command("exam.json --students class.txt --out o")
       == stopped(1, `class.txt: line 2: "D" isn't one of the sets A, B, C`)
     expect read_file("o/map.json") is none
+  })
+}
+
+test "a number that's listed twice stops the job, even in another set" with scenarios {
+  with_tool(quiz_in_sets, students: "101,A\n102\n\n101,B\n", () => {
+    expect run_command("exam.json --students class.txt --out o")
+      == stopped(1, "class.txt: line 4: 101 is already on line 1")
+    expect read_file("o/map.json") is none
+  })
+}
+
+test "on narrow paper, the set is beside the student's number and the code below" with scenarios {
+  with_tool(quiz_in_sets.replace("A4", "100x297"), () => {
+    expect run_command("exam.json --out o")
+      == made("5 questions on 1 page, in 3 sets, for 0 students")
+    expect place_of("p1-set-choice-A", "o/map.json") == (4480, 3340)
+    expect place_of("p1-exam-digit1-0", "o/map.json") == (2265, 9100)
   })
 }
 

@@ -38,6 +38,17 @@ test "an answer that can't be expressed stops the job" with scenarios {
   })
 }
 
+test "a question that's too wide stops the job" with scenarios {
+  wide = Section { count: 1, shape: `"type": "single", "options": 26`, answers: ["Z"] }
+  with_tool(Quiz { paper: "140x210", sections: [Section {}, wide] }.json(), () => {
+    expect run_command("exam.json --out o") == stopped(
+      1,
+      "exam.json: Physics, question 3: it's too wide for a column of this paper, and can't be split",
+    )
+    expect read_file("o/map.json") is none
+  })
+}
+
 test "every page of a student's sheet has that number, and no answers" with scenarios {
   quiz = Quiz { ..small_quiz, paper: "120x160", sections: [Section { count: 60 }] }
   with_tool(quiz.json(), students: "07\n93\n", () => {

@@ -2,7 +2,7 @@
 import server/scenarios { read_file, run_command }
 import ../fixtures { Quiz, quiz_in_sets, seating, small_quiz, two_pages_in_sets }
 import ../main { with_tool }
-import ./output { byline_of, filled_in, made, stopped, text_of, values_in }
+import ./output { byline_of, filled_in, made, stopped, text_of, titles_in, values_in }
 
 test "spares count down from the top, and take the sets after the last student's" with scenarios {
   with_tool(quiz_in_sets, students: seating, () => {
@@ -22,6 +22,19 @@ test "spares count down from the top, and take the sets after the last student's
     ] {
       expect text_of("none/{name}") == text_of("o/{name}")
     }
+  })
+}
+
+test "spares pass over a listed number, and a second job leaves them alone" with scenarios {
+  quiz = quiz_in_sets.replace("Physics", "Physics/Chemistry/Mathematics")
+  with_tool(quiz, students: "101\n755\n999\n102\n", () => {
+    expect run_command("exam.json --students class.txt --spares 2 --out o")
+      == made("5 questions on 1 page, in 3 sets, for 4 students and 2 spares")
+    expect run_command("exam.json --out o") == stopped(3, "can't make o: it already exists")
+
+    expect read_file("o/spares.csv") == "998,B\n997,C\n"
+    expect values_in("o/samples/random1-p1.svg", "student") == "756"
+    expect titles_in("o/spares/998-p1.svg") == ["Quiz", "Physics/Chemistry/", "Mathematics"]
   })
 }
 
