@@ -14,6 +14,7 @@ import ./roster { Student }
 import ./samples
 import ./sheet { Sheet }
 import ./spares
+import ./student_number { is_number }
 import ./svg
 
 // How long a job has to remove its files after Ctrl-C. There may be thousands, on a slow disk.
@@ -56,10 +57,7 @@ type Job {
   claim @spares.size <= 10_000 and @random_samples <= 10_000
   claim @layout.is_of(@exam)
   claim every number in 1..=@layout.page_count() { @layout.can_number(number) }
-  claim every student in @students + @spares {
-    student.number.size == @exam.student_digits
-      and every byte in student.number.bytes { byte is '0'..='9' }
-  }
+  claim every student in @students + @spares { is_number(student.number, @exam.student_digits) }
   claim every student in @students + @spares { roster.is_among(student.set, @exam.sets) }
 
 fn Job.summary(self) -> Text {
@@ -138,8 +136,8 @@ fn add_job(edit tree: TreeWriter, job: Job) {
   add_pages_and_reading(edit tree, job.layout, samples.full(job.exam))
 
   taken = roster.numbers_of(job.students + job.spares)
-  for number in 1..=job.random_samples {
-    add_pages_and_reading(edit tree, job.layout, samples.guessed(job.exam, number, taken))
+  for position in 1..=job.random_samples {
+    add_pages_and_reading(edit tree, job.layout, samples.guessed(job.exam, position, taken))
   }
 }
 

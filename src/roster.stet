@@ -2,6 +2,7 @@
 import json
 import ./exam { SetName }
 import ./refusal { Refusal }
+import ./student_number { is_number }
 
 // A student has a set just if the exam has sets.
 pub data Student { number: Text, set: SetName? = none }
@@ -73,9 +74,7 @@ pub fn read(text: Str, digits: Size, sets: [SetName]) -> List<Student> {
   }
 
   claim if succeeds {
-    every student in result {
-      student.number.size == digits and student.number.bytes.all(byte => '0' <= byte <= '9')
-    }
+    every student in result { is_number(student.number, digits) }
   }
 
   claim if succeeds {

@@ -5,7 +5,7 @@ import ./exam { Exam, SetName }
 import ./layout { Layout }
 import ./question { Filling, Group, digit_groups }
 import ./sheet { Sheet, is_filled }
-import ./unlisted { is_number }
+import ./student_number { is_number }
 
 fn sample(
   name: Str,
@@ -42,50 +42,54 @@ fn guess(edit rng: Rng, group: Group) -> List<u8> {
   group.symbols.filter(symbol => symbol == chosen or (group.takes_several and rng.below(3) == 0))
 }
 
-// The sheet of a student who guesses everything, and isn't among those listed. The same `number`
-// always gives the same answers, since passing over a listed student draws nothing more from `rng`.
-pub fn guessed(exam: Exam, number: Size, listed: Set<List<u8>>) -> Sheet {
+// The sheet of a student who guesses everything, and has none of the taken numbers. `position`
+// counts the random samples from 1. The same one always gives the same answers, since passing over
+// a taken number draws nothing more from `rng`.
+pub fn guessed(exam: Exam, position: Size, taken: Set<List<u8>>) -> Sheet {
   claim if result.student is some(filling) {
     filling.size == exam.student_digits and every symbols in filling { is_number(symbols, 1) }
   }
 
   claim if result.student is some(filling) {
-    every student in listed {
-      student.size != filling.size or any at, digit in student { not filling[at].has(digit) }
+    every number in taken {
+      number.size != filling.size or any at, digit in number { not filling[at].has(digit) }
     }
   }
 
   // It only goes without a number if there's none to be had.
   claim if result.student is none {
     every other: List<u8> {
-      if is_number(other, exam.student_digits) { listed.has(other) }
+      if is_number(other, exam.student_digits) { taken.has(other) }
     }
   }
 
-  var rng = random.new(u64(number))
+  var rng = random.new(u64(position))
   drawn = digit_groups("digit", exam.student_digits).map(group => pick(edit rng, group))
-  student = unlisted.first_from(drawn, listed).map(digits => one_each(digits))
+  student = student_number.first_free(drawn, taken).map(digits => one_each(digits))
   var sets = List<SetName>()
-  if not exam.sets.is_empty() { sets.push(exam.sets[(number - 1).floor_mod(exam.sets.size)]) }
-  sample("random{number}", exam, student, sets, group => guess(edit rng, group))
+  if not exam.sets.is_empty() {
+    sets.push(exam.sets[(position - 1).floor_mod(exam.sets.size)])
+  }
+
+  sample("random{position}", exam, student, sets, group => guess(edit rng, group))
 }
 
-// On any page, a listed student's number has a digit whose bubble the sample leaves empty.
+// On any page, a student's or a spare's number has a digit whose bubble the sample leaves empty.
 pub proof fn no_sample_scans_as_a_student(
   exam: Exam,
   layout: Layout,
-  number: Size,
-  listed: Set<List<u8>>,
-  student: List<u8>,
+  position: Size,
+  taken: Set<List<u8>>,
+  number: List<u8>,
   page: Int,
 ) {
   spec shown = layout.template.student
 
-  require layout.is_of(exam), listed.has(student), student.size == exam.student_digits
+  require layout.is_of(exam), taken.has(number), number.size == exam.student_digits
 
-  claim if guessed(exam, number, listed) returns sheet
+  claim if guessed(exam, position, taken) returns sheet
       and sheet.filling_of(shown, page) returns filling {
-    any at, digit in student {
+    any at, digit in number {
       every bubble in shown.bubbles {
         if bubble.group == at and bubble.symbol == digit { not is_filled(bubble, filling) }
       }

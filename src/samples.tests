@@ -18,11 +18,11 @@ test "random samples repeat from run to run, and differ from each other" {
   expect guessed(described, 1, Set()).answers != guessed(described, 2, Set()).answers
 }
 
-test "listing a sample's number changes that number, and nothing else" (number: Size) {
+test "taking a sample's number changes that number, and nothing else" (position: Size) {
   described = exam.read(example)
-  before = guessed(described, number, Set())
-  drawn = (before.student else panic("nobody is listed")).flat_map(symbols => symbols)
-  after = guessed(described, number, Set.of([drawn]))
+  before = guessed(described, position, Set())
+  drawn = (before.student else panic("no number is taken")).flat_map(symbols => symbols)
+  after = guessed(described, position, Set.of([drawn]))
   expect after.student is some(student) and student != before.student
   expect Sheet { ..after, student: before.student } == before
 }

@@ -6,6 +6,7 @@ import ./exam { Code, Exam, SetName }
 import ./layout { Layout }
 import ./question { Filling, Group }
 import ./roster { Student }
+import ./student_number { is_number }
 
 pub data Sheet {
   name: Text,  // How the names of its files begin.
@@ -97,8 +98,7 @@ pub proof fn the_whole_student_number_is_shown(
   spec number = student.number
   spec shown = layout.template.student
 
-  require layout.is_of(exam), number.size == exam.student_digits
-  require every digit in number.bytes { digit is '0'..='9' }
+  require layout.is_of(exam), is_number(number, exam.student_digits)
 
   claim if Sheet.for_student(student) returns sheet
       and sheet.filling_of(shown, page) returns filling {

@@ -2,7 +2,7 @@
 import ./exam { SetName }
 import ./refusal { Refusal }
 import ./roster { Student }
-import ./unlisted { is_above, is_number }
+import ./student_number { is_above, is_number }
 
 // Whether each spare has the set after the previous one's, and the first has the one after `last`.
 spec fn take_turns(spares: [Student], last: SetName?, sets: [SetName]) -> Bool {
@@ -18,7 +18,7 @@ spec fn take_turns(spares: [Student], last: SetName?, sets: [SetName]) -> Bool {
 pub fn seat(count: Size, digits: Size, sets: [SetName], students: [Student]) -> List<Student> {
   proved require every student in students { roster.is_among(student.set, sets) }
 
-  claim fails == (students.size + count > unlisted.number_count(digits))
+  claim fails == (students.size + count > student_number.number_count(digits))
   claim if succeeds { result.size == count }
 
   // Nobody else has a spare's number.
@@ -50,7 +50,7 @@ pub fn seat(count: Size, digits: Size, sets: [SetName], students: [Student]) -> 
     }
   }
 
-  numbers = unlisted.highest(count, digits, roster.numbers_of(students))
+  numbers = student_number.highest_free(count, digits, roster.numbers_of(students))
   var spares = List<Student>(), set = students.last()?.set
   for at, number in numbers {
     invariant spares.size == at and every i, spare in spares { spare.number.bytes == numbers[i] }

@@ -1,5 +1,5 @@
-// Finds student numbers that nobody on the list has. A number can have 100 digits, so this counts
-// on the digits themselves.
+// Says what a student's number is, and finds ones that are free. A number can have 100 digits, so
+// this counts on the digits themselves.
 
 pub spec fn is_number(number: [u8], digits: Int) -> Bool {
   number.size == digits and every digit in number { digit is '0'..='9' }
@@ -49,27 +49,27 @@ fn next_number(number: [u8]) -> List<u8> {
   if last == '9' { next_number(front) + ['0'] } else { front + [last + 1] }
 }
 
-// Returns the first number that isn't listed, counting up from `start`, or none if they all are.
-pub fn first_from(start: [u8], listed: Set<List<u8>>) -> List<u8>? {
+// Returns the first number that's free, counting up from `start`, or none if they're all taken.
+pub fn first_free(start: [u8], taken: Set<List<u8>>) -> List<u8>? {
   proved require is_number(start, start.size)
 
   claim terminates
-  claim if result is some(found) { is_number(found, start.size) and not listed.has(found) }
-  claim if not listed.has(start) { result is some(found) and found == start }
+  claim if result is some(found) { is_number(found, start.size) and not taken.has(found) }
+  claim if not taken.has(start) { result is some(found) and found == start }
 
-  // No unlisted number is passed over.
+  // No free number is passed over.
   claim every other: List<u8> {
-    if is_number(other, start.size) and not listed.has(other) {
+    if is_number(other, start.size) and not taken.has(other) {
       result is some(found) and distance(start, found) <= distance(start, other)
     }
   }
 
   var number = copy start
   proof value_is_in_range(start)
-  while listed.has(number) {
+  while taken.has(number) {
     invariant is_number(number, start.size)
     invariant every other: List<u8> {
-      if is_number(other, start.size) and not listed.has(other) {
+      if is_number(other, start.size) and not taken.has(other) {
         distance(start, number) <= distance(start, other)
       }
     }
@@ -77,7 +77,7 @@ pub fn first_from(start: [u8], listed: Set<List<u8>>) -> List<u8>? {
     decreases number_count(start.size) - distance(start, number)
 
     prove every other: List<u8> {
-      if is_number(other, start.size) and not listed.has(other) {
+      if is_number(other, start.size) and not taken.has(other) {
         distance(start, number) < distance(start, other) < number_count(start.size)
       }
     } by {
@@ -118,19 +118,19 @@ proof fn nines_are_highest(number: [u8]) {
 
 pub spec fn is_above(a: [u8], b: [u8]) -> Bool { value_of_digits(a, 10) > value_of_digits(b, 10) }
 
-// Returns the `count` highest unlisted numbers, from the top down, or as many as there are.
-pub fn highest(count: Size, digits: Size, listed: Set<List<u8>>) -> List<List<u8>> {
+// Returns the `count` highest free numbers, from the top down, or as many as there are.
+pub fn highest_free(count: Size, digits: Size, taken: Set<List<u8>>) -> List<List<u8>> {
   claim terminates
   claim result.size <= count
-  claim if count + listed.size <= number_count(digits) { result.size == count }
-  claim every chosen in result { is_number(chosen, digits) and not listed.has(chosen) }
+  claim if count + taken.size <= number_count(digits) { result.size == count }
+  claim every chosen in result { is_number(chosen, digits) and not taken.has(chosen) }
   claim every j in 0..result.size {
     every i in 0..j { is_above(result[i], result[j]) }
   }
 
-  // No unlisted number is passed over.
+  // No free number is passed over.
   claim every other: List<u8> {
-    if is_number(other, digits) and not listed.has(other) {
+    if is_number(other, digits) and not taken.has(other) {
       result.has(other) or every chosen in result { is_above(chosen, other) }
     }
   }
@@ -146,17 +146,17 @@ pub fn highest(count: Size, digits: Size, listed: Set<List<u8>>) -> List<List<u8
   while found.size < count {
     invariant is_number(number, digits) and found.size <= count
     invariant every chosen in found {
-      is_number(chosen, digits) and not listed.has(chosen) and is_above(chosen, number)
+      is_number(chosen, digits) and not taken.has(chosen) and is_above(chosen, number)
     }
 
     invariant every other: List<u8> {
       if is_number(other, digits) and is_above(other, number) {
-        listed.has(other) or found.has(other)
+        taken.has(other) or found.has(other)
       }
     }
 
-    // Each number above this one was either found or listed.
-    invariant found.size + listed.keys().count(other => is_above(other, number))
+    // Each number above this one was either found or taken.
+    invariant found.size + taken.keys().count(other => is_above(other, number))
       >= number_count(digits) - 1 - value_of_digits(number, 10)
 
     decreases value_of_digits(number, 10)
@@ -169,7 +169,7 @@ pub fn highest(count: Size, digits: Size, listed: Set<List<u8>>) -> List<List<u8
       value_gives_the_digits(number, other)
     }
 
-    if not listed.has(number) { found.push(number) }
+    if not taken.has(number) { found.push(number) }
     number = previous_number(number) else return found
   }
 
