@@ -119,9 +119,9 @@ fn add_spares(edit tree: TreeWriter, job: Job) {
 fn add_job(edit tree: TreeWriter, job: Job) {
   // The random samples keep off all of the job's students' and spares' numbers, and no others.
   claim before samples.guessed(_, _, avoided) {
-    (every student in job.students + job.spares { avoided.has(student.number.bytes) })
+    (every student in job.students + job.spares { avoided.has(student.number) })
       and every number in avoided {
-        any student in job.students + job.spares { student.number.bytes == number }
+        any student in job.students + job.spares { student.number == number }
       }
   }
 

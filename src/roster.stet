@@ -108,8 +108,8 @@ pub fn read(text: Str, digits: Size, sets: [SetName]) -> List<Student> {
   students
 }
 
-pub fn numbers_of(students: [Student]) -> Set<List<u8>> {
-  Set.of(students.map(student => copy student.number.bytes))
+pub fn numbers_of(students: [Student]) -> Set<Text> {
+  Set.of(students.map(student => student.number))
 }
 
 spec fn Student.csv_line(self) -> [u8] {

@@ -37,6 +37,13 @@ pub fn full(exam: Exam) -> Sheet {
 
 fn pick(edit rng: Rng, group: Group) -> u8 { group.symbols[rng.below(group.symbols.size)] }
 
+fn draw_number(edit rng: Rng, digits: Size) -> Text {
+  claim is_number(result, digits)
+
+  symbols = digit_groups("digit", digits).map(group => pick(edit rng, group))
+  symbols.into_text() else panic("they're all digits")
+}
+
 fn guess(edit rng: Rng, group: Group) -> List<u8> {
   chosen = pick(edit rng, group)
   group.symbols.filter(symbol => symbol == chosen or (group.takes_several and rng.below(3) == 0))
@@ -45,27 +52,27 @@ fn guess(edit rng: Rng, group: Group) -> List<u8> {
 // The sheet of a student who guesses everything, and has none of the taken numbers. `position`
 // counts the random samples from 1. The same one always gives the same answers, since passing over
 // a taken number draws nothing more from `rng`.
-pub fn guessed(exam: Exam, position: Size, taken: Set<List<u8>>) -> Sheet {
+pub fn guessed(exam: Exam, position: Size, taken: Set<Text>) -> Sheet {
   claim if result.student is some(filling) {
     filling.size == exam.student_digits and every symbols in filling { is_number(symbols, 1) }
   }
 
   claim if result.student is some(filling) {
     every number in taken {
-      number.size != filling.size or any at, digit in number { not filling[at].has(digit) }
+      number.size != filling.size or any at, digit in number.bytes { not filling[at].has(digit) }
     }
   }
 
   // It only goes without a number if there's none to be had.
   claim if result.student is none {
-    every other: List<u8> {
+    every other: Text {
       if is_number(other, exam.student_digits) { taken.has(other) }
     }
   }
 
   var rng = random.new(u64(position))
-  drawn = digit_groups("digit", exam.student_digits).map(group => pick(edit rng, group))
-  student = student_number.first_free(drawn, taken).map(digits => one_each(digits))
+  drawn = draw_number(edit rng, exam.student_digits)
+  student = student_number.first_free(drawn, taken).map(number => one_each(number))
   var sets = List<SetName>()
   if not exam.sets.is_empty() {
     sets.push(exam.sets[(position - 1).floor_mod(exam.sets.size)])
@@ -79,8 +86,8 @@ pub proof fn no_sample_scans_as_a_student(
   exam: Exam,
   layout: Layout,
   position: Size,
-  taken: Set<List<u8>>,
-  number: List<u8>,
+  taken: Set<Text>,
+  number: Text,
   page: Int,
 ) {
   spec shown = layout.template.student
@@ -89,7 +96,7 @@ pub proof fn no_sample_scans_as_a_student(
 
   claim if guessed(exam, position, taken) returns sheet
       and sheet.filling_of(shown, page) returns filling {
-    any at, digit in number {
+    any at, digit in number.bytes {
       every bubble in shown.bubbles {
         if bubble.group == at and bubble.symbol == digit { not is_filled(bubble, filling) }
       }

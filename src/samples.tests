@@ -22,7 +22,7 @@ test "taking a sample's number changes that number, and nothing else" (position:
   described = exam.read(example)
   before = guessed(described, position, Set())
   drawn = (before.student else panic("no number is taken")).flat_map(symbols => symbols)
-  after = guessed(described, position, Set.of([drawn]))
+  after = guessed(described, position, Set.of([drawn.utf8_lossy()]))
   expect after.student is some(student) and student != before.student
   expect Sheet { ..after, student: before.student } == before
 }

@@ -32,9 +32,9 @@ pub fn seat(count: Size, digits: Size, sets: [SetName], students: [Student]) -> 
 
   // Every number above a spare's is taken.
   claim if succeeds {
-    every other: List<u8> {
+    every other: Text {
       if is_number(other, digits) and any spare in result { is_above(other, spare.number) } {
-        any seated in students + result { seated.number.bytes == other }
+        any seated in students + result { seated.number == other }
       }
     }
   }
@@ -53,11 +53,11 @@ pub fn seat(count: Size, digits: Size, sets: [SetName], students: [Student]) -> 
   numbers = student_number.highest_free(count, digits, roster.numbers_of(students))
   var spares = List<Student>(), set = students.last()?.set
   for at, number in numbers {
-    invariant spares.size == at and every i, spare in spares { spare.number.bytes == numbers[i] }
+    invariant spares.size == at and every i, spare in spares { spare.number == numbers[i] }
     invariant set == if at == 0 { students.last()?.set } else { spares[at - 1].set }
 
     set = roster.set_after(set, sets)
-    spares.push(Student { number: number.utf8() else panic("it's all digits"), set })
+    spares.push(Student { number, set })
   }
 
   spares

@@ -36,7 +36,7 @@ proof fn value_gives_the_digits(a: [u8], b: [u8]) {
 }
 
 // After all nines comes all zeros.
-fn next_number(number: [u8]) -> List<u8> {
+fn next_number(number: Str) -> Text {
   spec higher = value_of_digits(number, 10) + 1
 
   proved require is_number(number, number.size)
@@ -44,13 +44,13 @@ fn next_number(number: [u8]) -> List<u8> {
   claim is_number(result, number.size)
   claim value_of_digits(result, 10) == if higher == number_count(number.size) { 0 } else { higher }
 
-  last = number.last() else return []
+  last = number.bytes.last() else return ""
   front = number[..number.size - 1]
-  if last == '9' { next_number(front) + ['0'] } else { front + [last + 1] }
+  if last == '9' { next_number(front) + "0" } else { "{front}{Char(last + 1)}" }
 }
 
 // Returns the first number that's free, counting up from `start`, or none if they're all taken.
-pub fn first_free(start: [u8], taken: Set<List<u8>>) -> List<u8>? {
+pub fn first_free(start: Str, taken: Set<Text>) -> Text? {
   proved require is_number(start, start.size)
 
   claim terminates
@@ -58,7 +58,7 @@ pub fn first_free(start: [u8], taken: Set<List<u8>>) -> List<u8>? {
   claim if not taken.has(start) { result is some(found) and found == start }
 
   // No free number is passed over.
-  claim every other: List<u8> {
+  claim every other: Text {
     if is_number(other, start.size) and not taken.has(other) {
       result is some(found) and distance(start, found) <= distance(start, other)
     }
@@ -68,7 +68,7 @@ pub fn first_free(start: [u8], taken: Set<List<u8>>) -> List<u8>? {
   proof value_is_in_range(start)
   while taken.has(number) {
     invariant is_number(number, start.size)
-    invariant every other: List<u8> {
+    invariant every other: Text {
       if is_number(other, start.size) and not taken.has(other) {
         distance(start, number) <= distance(start, other)
       }
@@ -76,7 +76,7 @@ pub fn first_free(start: [u8], taken: Set<List<u8>>) -> List<u8>? {
 
     decreases number_count(start.size) - distance(start, number)
 
-    prove every other: List<u8> {
+    prove every other: Text {
       if is_number(other, start.size) and not taken.has(other) {
         distance(start, number) < distance(start, other) < number_count(start.size)
       }
@@ -92,7 +92,7 @@ pub fn first_free(start: [u8], taken: Set<List<u8>>) -> List<u8>? {
 }
 
 // Nothing comes before all zeros.
-fn previous_number(number: [u8]) -> List<u8>? {
+fn previous_number(number: Str) -> Text? {
   spec value = value_of_digits(number, 10)
 
   proved require is_number(number, number.size)
@@ -103,9 +103,9 @@ fn previous_number(number: [u8]) -> List<u8>? {
     value == 0
   }
 
-  last = try number.last()
+  last = try number.bytes.last()
   front = number[..number.size - 1]
-  if last == '0' { (try previous_number(front)) + ['9'] } else { front + [last - 1] }
+  if last == '0' { (try previous_number(front)) + "9" } else { "{front}{Char(last - 1)}" }
 }
 
 proof fn nines_are_highest(number: [u8]) {
@@ -119,7 +119,7 @@ proof fn nines_are_highest(number: [u8]) {
 pub spec fn is_above(a: [u8], b: [u8]) -> Bool { value_of_digits(a, 10) > value_of_digits(b, 10) }
 
 // Returns the `count` highest free numbers, from the top down, or as many as there are.
-pub fn highest_free(count: Size, digits: Size, taken: Set<List<u8>>) -> List<List<u8>> {
+pub fn highest_free(count: Size, digits: Size, taken: Set<Text>) -> List<Text> {
   claim terminates
   claim result.size <= count
   claim if count + taken.size <= number_count(digits) { result.size == count }
@@ -129,15 +129,15 @@ pub fn highest_free(count: Size, digits: Size, taken: Set<List<u8>>) -> List<Lis
   }
 
   // No free number is passed over.
-  claim every other: List<u8> {
+  claim every other: Text {
     if is_number(other, digits) and not taken.has(other) {
       result.has(other) or every chosen in result { is_above(chosen, other) }
     }
   }
 
-  var found = List<List<u8>>(), number = List.filled(digits, u8('9'))
+  var found = List<Text>(), number = "9".repeat(digits)
   proof nines_are_highest(number)
-  prove every other: List<u8> {
+  prove every other: Text {
     if is_number(other, digits) { not is_above(other, number) }
   } by {
     value_is_in_range(other)
@@ -149,7 +149,7 @@ pub fn highest_free(count: Size, digits: Size, taken: Set<List<u8>>) -> List<Lis
       is_number(chosen, digits) and not taken.has(chosen) and is_above(chosen, number)
     }
 
-    invariant every other: List<u8> {
+    invariant every other: Text {
       if is_number(other, digits) and is_above(other, number) {
         taken.has(other) or found.has(other)
       }
@@ -161,7 +161,7 @@ pub fn highest_free(count: Size, digits: Size, taken: Set<List<u8>>) -> List<Lis
 
     decreases value_of_digits(number, 10)
 
-    prove every other: List<u8> {
+    prove every other: Text {
       if is_number(other, digits) {
         other == number or is_above(other, number) or is_above(number, other)
       }
