@@ -12,7 +12,7 @@ import ./exam { Exam }
 import ./layout { Layout }
 import ./roster { Student }
 import ./samples
-import ./sheet { Sheet }
+import ./sheet { Pile, Sheet }
 import ./spares
 import ./student_number { is_number }
 import ./svg
@@ -94,25 +94,25 @@ fn add_pages_and_reading(edit tree: TreeWriter, layout: Layout, sheet: Sheet) {
   tree.add_file("{sheet.name}.json", add => add(sheet.expected_reading(layout)))
 }
 
-fn add_students(edit tree: TreeWriter, job: Job) {
-  // The sheets and sets.csv are made from the same students, so they agree on each one's set.
-  claim before Sheet.for_student(seated) { job.students.has(seated) }
-  claim before roster.encode(seated) { seated == job.students }
+fn add_pile(edit tree: TreeWriter, job: Job, pile: Pile) {
+  // A pile's sheets and its list are made from the same students, so they agree on each one's set.
+  spec members = if pile == :students { job.students } else { job.spares }
 
-  for student in job.students { add_pages(edit tree, job.layout, Sheet.for_student(student)) }
-  if not job.exam.sets.is_empty() and not job.students.is_empty() {
-    tree.add_file("sets.csv", add => add(roster.encode(job.students)))
+  claim before Sheet.for_student(student, drawn_for) { members.has(student) and drawn_for == pile }
+  claim before roster.encode(encoded) { encoded == members }
+
+  // Without sets, a list of the students would only repeat the one that was given.
+  (seated, needs_list) = match pile {
+    :students => (job.students[..], not job.exam.sets.is_empty())
+    :spares => (job.spares[..], true)
   }
-}
 
-fn add_spares(edit tree: TreeWriter, job: Job) {
-  // The sheets and spares.csv are made from the same spares.
-  claim before Sheet.for_spare(seated) { job.spares.has(seated) }
-  claim before roster.encode(seated) { seated == job.spares }
+  for student in seated {
+    add_pages(edit tree, job.layout, Sheet.for_student(student, pile))
+  }
 
-  for spare in job.spares { add_pages(edit tree, job.layout, Sheet.for_spare(spare)) }
-  if not job.spares.is_empty() {
-    tree.add_file("spares.csv", add => add(roster.encode(job.spares)))
+  if needs_list and not seated.is_empty() {
+    tree.add_file(pile.list_name, add => add(roster.encode(seated)))
   }
 }
 
@@ -130,8 +130,7 @@ fn add_job(edit tree: TreeWriter, job: Job) {
     add_pages_and_reading(edit tree, job.layout, Sheet.key(job.exam, key))
   }
 
-  add_students(edit tree, job)
-  add_spares(edit tree, job)
+  for pile in Pile.all { add_pile(edit tree, job, pile) }
   add_pages_and_reading(edit tree, job.layout, samples.blank(job.exam))
   add_pages_and_reading(edit tree, job.layout, samples.full(job.exam))
 

@@ -16,17 +16,20 @@ pub data Sheet {
   answers: List<Filling>? = none,
 }
 
-pub fn Sheet.for_student(student: Student) -> Sheet {
-  number = student.number
-  sets: List<SetName> = if student.set is some(set) { [set] } else { [] }
-  Sheet { name: "sheets/{number}", byline: "Student {number}", student: one_each(number), sets }
+// The numbered sheets come in two piles, which differ only in what they're called.
+pub table Pile | folder: Str | holder: Str | list_name: Str {
+  students     | "sheets"    | "Student"   | "sets.csv"
+  spares       | "spares"    | "Spare"     | "spares.csv"
 }
 
-pub fn Sheet.for_spare(spare: Student) -> Sheet {
+pub fn Sheet.for_student(student: Student, pile: Pile) -> Sheet {
+  number = student.number
+  sets: List<SetName> = if student.set is some(set) { [set] } else { [] }
   Sheet {
-    ..Sheet.for_student(spare),
-    name: "spares/{spare.number}",
-    byline: "Spare {spare.number}",
+    name: "{pile.folder}/{number}",
+    byline: "{pile.holder} {number}",
+    student: one_each(number),
+    sets,
   }
 }
 
@@ -57,12 +60,18 @@ pub fn is_filled(bubble: Bubble, filling: Filling) -> Bool {
 
 // On any page, a student's sheet has the bubble for each digit of that number filled, and no
 // answer.
-pub proof fn only_the_number_is_filled(student: Student, shown: Block, bubble: Bubble, page: Int) {
+pub proof fn only_the_number_is_filled(
+  student: Student,
+  pile: Pile,
+  shown: Block,
+  bubble: Bubble,
+  page: Int,
+) {
   spec number = student.number
 
   require bubble.group < shown.groups.size
 
-  claim if Sheet.for_student(student) returns sheet
+  claim if Sheet.for_student(student, pile) returns sheet
       and sheet.filling_of(shown, page) returns filling {
     if shown.field == :student and shown.groups.size == number.size {
       is_filled(bubble, filling) == (bubble.symbol == number[bubble.group])
@@ -93,6 +102,7 @@ pub proof fn the_whole_student_number_is_shown(
   exam: Exam,
   layout: Layout,
   student: Student,
+  pile: Pile,
   page: Int,
 ) {
   spec number = student.number
@@ -100,7 +110,7 @@ pub proof fn the_whole_student_number_is_shown(
 
   require layout.is_of(exam), is_number(number, exam.student_digits)
 
-  claim if Sheet.for_student(student) returns sheet
+  claim if Sheet.for_student(student, pile) returns sheet
       and sheet.filling_of(shown, page) returns filling {
     every at, digit in number.bytes { shows(shown, filling, at, [digit]) }
   }
@@ -152,6 +162,7 @@ pub proof fn just_the_students_set_is_shown(
   exam: Exam,
   layout: Layout,
   student: Student,
+  pile: Pile,
   page: Int,
 ) {
   require layout.is_of(exam), not exam.sets.is_empty(), roster.is_among(student.set, exam.sets)
@@ -159,17 +170,17 @@ pub proof fn just_the_students_set_is_shown(
   spec shown = layout.template.tags[layout.template.tags.size - 1]
 
   claim layout.blocks_on(page).has(shown) and shown.field == :set
-  claim if Sheet.for_student(student) returns sheet
+  claim if Sheet.for_student(student, pile) returns sheet
       and sheet.filling_of(shown, page) returns filling {
     student.set is some(set) and shows(shown, filling, 0, set)
   }
 }
 
-// So all that's proved above of a student's number, set and answers holds for a spare's too.
+// A scanner can't tell which pile a sheet is from.
 pub proof fn a_spare_is_filled_as_a_students_sheet(spare: Student, shown: Block, page: Int) {
-  claim if Sheet.for_spare(spare) returns sheet
+  claim if Sheet.for_student(spare, :spares) returns sheet
       and sheet.filling_of(shown, page) returns filling
-      and Sheet.for_student(spare) returns usual
+      and Sheet.for_student(spare, :students) returns usual
       and usual.filling_of(shown, page) returns usual_filling {
     filling == usual_filling
   }
