@@ -8,6 +8,7 @@ import io
 import sockets
 import system
 import ./bubble_map
+import ./counts { SampleCount, SpareCount }
 import ./exam { Exam }
 import ./layout { Layout }
 import ./roster { Student }
@@ -20,16 +21,13 @@ import ./svg
 // How long a job has to remove its files after Ctrl-C. There may be thousands, on a slow disk.
 const cleanup_time = 60s
 
-// The most spares, and the most random samples, so that a mistyped count can't fill the disk.
-const max_count = 10_000
-
 // Makes machine-readable answer sheets from the description of an exam.
 data Options {
-  exam: cli.File,       // the exam's description, in JSON
-  students: cli.File?,  // the students, one on each line, as in 103 or 103,C
-  spares: big.Nat?,     // how many numbered sheets to make for walk-ins, up to 10,000
-  samples: Size = 3,    // how many randomly filled samples to make, up to 10,000
-  out: cli.File,        // the folder to make, which must be new or empty
+  exam: cli.File,            // the exam's description, in JSON
+  students: cli.File?,       // the students, one on each line, as in 103 or 103,C
+  spares: SpareCount?,       // how many numbered sheets to make for walk-ins, up to 10,000
+  samples: SampleCount = 3,  // how many randomly filled samples to make, up to 10,000
+  out: cli.File,             // the folder to make, which must be new or empty
 }
 
 Options is cli.Cli {
@@ -76,8 +74,9 @@ fn read_input(file: cli.File) -> Text {
   io.read_text(file.path()) catch e { fail Failure { exit: :unreadable, message: e.unquoted() } }
 }
 
-fn refused(file: cli.File, reason: Str) -> Failure {
-  Failure { exit: :refused, message: "{file.text()}: {reason}" }
+// `source` is the file or the option that's at fault.
+fn refused(source: Str, reason: Str) -> Failure {
+  Failure { exit: :refused, message: "{source}: {reason}" }
 }
 
 fn add_pages(edit tree: TreeWriter, layout: Layout, sheet: Sheet) {
@@ -154,25 +153,6 @@ fn save(out: cli.File, job: Job) {
   }
 }
 
-fn over_the_limit(option: Str, count: Str) -> Failure {
-  Failure {
-    exit: :refused,
-    message: "{option}: {count} is over the limit of {max_count.with_commas()}",
-  }
-}
-
-// A whole number isn't a wrong option, however large it is.
-fn Options.spare_count(self) -> Size {
-  asked = @spares else return 0
-  if asked.to_u64() is some(number) and number <= max_count { return Int(number) }
-  fail over_the_limit("--spares", "{asked}")
-}
-
-fn Options.sample_count(self) -> Size {
-  if @samples > max_count { fail over_the_limit("--samples", "{@samples}") }
-  @samples
-}
-
 fn plan(options: Options) -> Job {
   // The job has just the exam and the students that were accepted, so no refusal is passed over.
   claim if succeeds { exam.read returned result.exam }
@@ -196,29 +176,29 @@ fn plan(options: Options) -> Job {
   }
 
   text = read_input(options.exam)
-  described = exam.read(text) catch e { fail refused(options.exam, e.reason) }
-  layout = Layout(described) catch e { fail refused(options.exam, e.reason) }
+  described = exam.read(text) catch e { fail refused(options.exam.text(), e.reason) }
+  layout = Layout(described) catch e { fail refused(options.exam.text(), e.reason) }
   students: List<Student> = if options.students is some(file) {
     listed = read_input(file)
     roster.read(listed, described.student_digits, described.sets) catch e {
-      fail refused(file, e.reason)
+      fail refused(file.text(), e.reason)
     }
   } else {
     []
   }
 
-  count = options.spare_count()
-  walk_ins = spares.seat(count, described.student_digits, described.sets, students) catch e {
-    fail Failure { exit: :refused, message: "--spares: {e.reason}" }
+  walk_ins = {
+    count = counts.within_limit(options.spares else big.Nat.zero())
+    spares.seat(count, described.student_digits, described.sets, students)
+  } catch e {
+    fail refused("--spares", e.reason)
   }
 
-  Job {
-    exam: described,
-    layout,
-    students,
-    spares: walk_ins,
-    random_samples: options.sample_count(),
+  random_samples = counts.within_limit(big.Nat.from_u64(u64(options.samples))) catch e {
+    fail refused("--samples", e.reason)
   }
+
+  Job { exam: described, layout, students, spares: walk_ins, random_samples }
 }
 
 fn run(options: Options) {
@@ -236,16 +216,9 @@ fn run(options: Options) {
   Console.print(job.summary())
 }
 
-// A count that's too large to read is a wrong option, but its message still gives the limit.
-fn with_limit(error: cli.Error) -> cli.Error {
-  if error.reason is not :invalid or "{error.name}" is not "--spares" | "--samples" { return error }
-  limit = system.unquoted_line(max_count.with_commas())
-  cli.invalid("bubblesheet", "{error.name} must be a whole number from 0 to {limit}")
-}
-
 fn main() -> u8 {
   options = cli.read<Options>("bubblesheet", reject_repeats: true) catch e {
-    return cli.report(with_limit(e))
+    return cli.report(counts.mention_limit("bubblesheet", e))
   }
 
   run(options) catch failure {

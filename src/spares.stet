@@ -41,7 +41,7 @@ pub fn seat(count: Size, digits: Size, sets: [SetName], students: [Student]) -> 
 
   claim if succeeds { take_turns(result, students.last()?.set, sets) }
 
-  // This comes first, so that a mistyped count doesn't start a search through billions of numbers.
+  // In a shortage, `highest_free` would just return fewer. A total too large for an Int is enough.
   if 10.checked_pow(digits) is some(total) and count > total - students.size {
     wanted = count.with_noun("spare", "spares")
     fail Refusal {
