@@ -37,11 +37,8 @@ spec fn is_well_placed(placed: Placed, columns: [Rect], template: Template) -> B
     and encloses(columns[placed.slot.column], placed.slot.frame)
     and encloses(placed.slot.frame, placed.block.frame)
     and placed.block.scanner == template.scanner
-    and (every obstacle in template.obstacles() {
+    and every obstacle in template.obstacles() {
       are_apart(placed.slot.frame, obstacle, template.scanner.clearance)
-    })
-    and every tag in template.tags {
-      are_apart(placed.slot.frame, tag.frame, template.scanner.clearance)
     }
 }
 
@@ -142,15 +139,17 @@ fn shape_items(exam: Exam, blocks: [Block], width: Int) -> List<Item> {
   })
 }
 
+// Questions stay an extra bubble's width from the student's number and the tags, so that those
+// aren't read as answers. A tag can have questions on any side. The student's number begins the
+// first column, so it only gets that space to its right and below. Adding it above would move the
+// questions that fit there on paper with large marks, and so change those exams' maps.
 fn free_space(template: Template, columns: [Rect]) -> Space {
-  scanner = template.scanner
-  var obstacles: List<Rect> = template.obstacles()
+  extra = template.scanner.diameter()
+  var obstacles = template.obstacles()
+  obstacles.push(template.student.frame.grown(extra))
+  obstacles.append(template.tags.blocks().map(tag => tag.frame.padded(extra)))
 
-  // So that these aren't read as answers.
-  obstacles.push(template.student.frame.grown(scanner.diameter()))
-  obstacles.append(template.tags.map(tag => tag.frame.padded(scanner.diameter())))
-
-  Space { columns, obstacles, gap: scanner.gap() }
+  Space { columns, obstacles, gap: template.scanner.gap() }
 }
 
 // All columns are wide enough for the widest block, so any block can go in any column.
@@ -235,18 +234,10 @@ spec fn is_clear(shown: Block, template: Template) -> Bool {
 
 // Returns every block that's printed on a page, which counts from 0.
 pub fn Layout.blocks_on(self, page: Int) -> List<Block> {
-  claim every placed in @questions {
-    if placed.slot.page == page { result.has(placed.block) }
-  }
-
-  claim result.size
-    == 2 + @template.tags.size + @questions.count(placed => placed.slot.page == page)
   claim result
     == [@template.student, @template.page_number]
-      + @template.tags
+      + @template.tags.blocks()
       + @questions.filter(placed => placed.slot.page == page).map(placed => placed.block)
-  claim result[0] == @template.student and result[1] == @template.page_number
-  claim every at, tag in @template.tags { result[2 + at] == tag }
   claim every shown in result { is_clear(shown, @template) }
   claim every j in 0..result.size {
     every i in 0..j {
@@ -255,7 +246,7 @@ pub fn Layout.blocks_on(self, page: Int) -> List<Block> {
   }
 
   var blocks: List<Block> = [@template.student, @template.page_number]
-  blocks.extend(@template.tags)
+  blocks.append(@template.tags.blocks())
   for at, placed in @questions {
     invariant every later in at..@questions.size {
       every shown in blocks {

@@ -145,16 +145,19 @@ pub proof fn the_whole_code_is_shown(
 ) {
   require layout.is_of(exam), exam.code == code
 
-  spec shown = layout.template.tags[0]
-
-  claim layout.blocks_on(page).has(shown) and shown.field is :exam(_)
-  claim if sheet.filling_of(shown, page) returns filling {
+  claim layout.template.tags.code is some(shown)
+    and layout.blocks_on(page).has(shown)
+    and shown.field is :exam(_)
+  claim if layout.template.tags.code is some(shown)
+      and sheet.filling_of(shown, page) returns filling {
     filling.size == code.size
       and every at, digit in code.bytes { shows(shown, filling, at, [digit]) }
   }
 
-  prove every at, digit in code.bytes { shown.groups[at].symbols.has(digit) } by {
-    digit_has_a_bubble(shown.groups[at], digit)
+  if layout.template.tags.code is some(shown) {
+    prove every at, digit in code.bytes { shown.groups[at].symbols.has(digit) } by {
+      digit_has_a_bubble(shown.groups[at], digit)
+    }
   }
 }
 
@@ -167,10 +170,11 @@ pub proof fn just_the_students_set_is_shown(
 ) {
   require layout.is_of(exam), not exam.sets.is_empty(), roster.is_among(student.set, exam.sets)
 
-  spec shown = layout.template.tags[layout.template.tags.size - 1]
-
-  claim layout.blocks_on(page).has(shown) and shown.field == :set
-  claim if Sheet.for_student(student, pile) returns sheet
+  claim layout.template.tags.set is some(shown)
+    and layout.blocks_on(page).has(shown)
+    and shown.field == :set
+  claim if layout.template.tags.set is some(shown)
+      and Sheet.for_student(student, pile) returns sheet
       and sheet.filling_of(shown, page) returns filling {
     student.set is some(set) and shows(shown, filling, 0, set)
   }
@@ -190,10 +194,12 @@ pub proof fn a_spare_is_filled_as_a_students_sheet(spare: Student, shown: Block,
 pub proof fn just_the_keys_set_is_shown(exam: Exam, layout: Layout, key: Size, page: Int) {
   require layout.is_of(exam), key < exam.sets.size
 
-  spec shown = layout.template.tags[layout.template.tags.size - 1]
-
-  claim layout.blocks_on(page).has(shown) and shown.field == :set
-  claim if Sheet.key(exam, key) returns sheet and sheet.filling_of(shown, page) returns filling {
+  claim layout.template.tags.set is some(shown)
+    and layout.blocks_on(page).has(shown)
+    and shown.field == :set
+  claim if layout.template.tags.set is some(shown)
+      and Sheet.key(exam, key) returns sheet
+      and sheet.filling_of(shown, page) returns filling {
     shows(shown, filling, 0, exam.sets[key])
   }
 }

@@ -2,7 +2,7 @@
 // the tags, which say which key marks the page.
 import json { Json }
 import ./block { Block }
-import ./exam { Exam, SetName }
+import ./exam { Code, Exam, SetName }
 import ./geometry { Paper, Point, Rect, Scanner, all_apart, are_apart, encloses }
 import ./label { Label }
 import ./question { Group, are_digits, digit_groups }
@@ -26,6 +26,22 @@ pub fn Marks.printed(self) -> [Rect; 5] {
 // `byline` is kept for the line that says whose sheet and which page this is.
 pub data Header { frame: Rect, labels: List<Label>, byline: Rect }
 
+// The blocks for the exam's code and for its sets, if it has them.
+pub data Tags { code: Block?, set: Block? }
+
+pub fn Tags.blocks(self) -> List<Block> {
+  claim result == just(@code) + just(@set)
+
+  var blocks = List<Block>()
+  if @code is some(code) { blocks.push(code) }
+  if @set is some(set) { blocks.push(set) }
+  blocks
+}
+
+spec fn just(tag: Block?) -> [Block] {
+  if tag is some(shown) { [shown] } else { [] }
+}
+
 pub type Template {
   pub readonly paper: Paper,
   pub readonly scanner: Scanner,
@@ -34,7 +50,7 @@ pub type Template {
   pub readonly header: Header,
   pub readonly student: Block,
   pub readonly page_number: Block,
-  pub readonly tags: List<Block>,
+  pub readonly tags: Tags,
 }
   claim @printable.left == @scanner.margin
     and @printable.width == @paper.width - 2 * @scanner.margin
@@ -63,13 +79,18 @@ spec fn have_room(parts: [Rect], area: Rect, gap: Int) -> Bool {
   all_apart(parts, gap) and every part in parts { encloses(area, part) }
 }
 
-spec fn are_clear(tags: [Block], parts: [Rect], area: Rect, scanner: Scanner) -> Bool {
-  every at, tag in tags {
-    tag.scanner == scanner
-      and encloses(area, tag.frame)
-      and (every part in parts { are_apart(part, tag.frame, scanner.clearance) })
-      and every earlier in 0..at { are_apart(tags[earlier].frame, tag.frame, scanner.clearance) }
-  }
+spec fn is_clear(tag: Block, parts: [Rect], area: Rect, scanner: Scanner) -> Bool {
+  tag.scanner == scanner
+    and encloses(area, tag.frame)
+    and every part in parts { are_apart(part, tag.frame, scanner.clearance) }
+}
+
+spec fn are_clear(tags: Tags, parts: [Rect], area: Rect, scanner: Scanner) -> Bool {
+  (if tags.code is some(code) { is_clear(code, parts, area, scanner) })
+    and (if tags.set is some(set) { is_clear(set, parts, area, scanner) })
+    and if tags.code is some(code) and tags.set is some(set) {
+      are_apart(code.frame, set.frame, scanner.clearance)
+    }
 }
 
 fn frames(marks: Marks, header: Header, student: Block, page_number: Block) -> [Rect; 9] {
@@ -86,8 +107,13 @@ fn frames(marks: Marks, header: Header, student: Block, page_number: Block) -> [
   ]
 }
 
-// What the questions have to keep away from, besides the tags.
-pub fn Template.obstacles(self) -> [Rect; 9] { frames(@marks, @header, @student, @page_number) }
+// What the questions have to keep away from.
+pub fn Template.obstacles(self) -> List<Rect> {
+  claim result.has(@student.frame) and result.has(@page_number.frame)
+  claim every tag in @tags.blocks() { result.has(tag.frame) }
+
+  frames(@marks, @header, @student, @page_number) + @tags.blocks().map(tag => tag.frame)
+}
 
 // The distance from a corner mark's outer edge to the header, the page's number or the next mark.
 // That leaves at least a mark's width blank. Questions may come nearer, as they only keep the gap.
@@ -147,12 +173,18 @@ fn check_room(parts: [Rect], area: Rect, gap: Int) {
   }
 }
 
-// Whether there's a tag for the exam's code, if it has one, and then for its sets, and no other.
-pub spec fn are_tags_of(tags: [Block], exam: Exam) -> Bool {
-  set_at = if exam.code is none { 0 } else { 1 }
-  tags.size == set_at + (if exam.sets.is_empty() { 0 } else { 1 })
-    and (if exam.code is some(code) { is_for_code(tags[0], code) } else { true })
-    and (exam.sets.is_empty() or is_for_sets(tags[set_at], exam.sets))
+// Whether there's a tag for the code and one for the sets, just if the exam has them.
+pub spec fn are_tags_of(tags: Tags, exam: Exam) -> Bool {
+  (if tags.code is some(tag) {
+    exam.code is some(code) and is_for_code(tag, code)
+  } else {
+    exam.code is none
+  })
+    and if tags.set is some(tag) {
+      not exam.sets.is_empty() and is_for_sets(tag, exam.sets)
+    } else {
+      exam.sets.is_empty()
+    }
 }
 
 spec fn is_for_code(tag: Block, code: Text) -> Bool {
@@ -186,7 +218,7 @@ pub fn Template.new(exam: Exam, page_digits: Size) -> Template {
   page_number = place_page_number(page_digits, marks, scanner)
   parts = frames(marks, header, student, page_number)
   check_room(parts, printable, scanner.clearance)
-  tags = place_tags(shape_tags(exam), student.frame, parts, printable, scanner)
+  tags = place_tags(exam, student.frame, parts, printable)
   Template { paper, scanner, printable, marks, header, student, page_number, tags }
 }
 
@@ -209,55 +241,53 @@ fn place_page_number(digits: Size, marks: Marks, scanner: Scanner) -> Block {
   })
 }
 
-fn shape_tags(exam: Exam) -> List<Block> {
-  claim are_tags_of(result, exam) and every tag in result { tag.scanner == exam.scanner }
+fn shape_code(code: Code, scanner: Scanner) -> Block {
+  caption = block.caption("Exam", "Exam", scanner)
+  block.rows(:exam(code), caption, digit_groups("digit", code.size), scanner)
+}
 
-  var tags = List<Block>()
-  if exam.code is some(code) {
-    caption = block.caption("Exam", "Exam", exam.scanner)
-    tags.push(block.rows(:exam(code), caption, digit_groups("digit", code.size), exam.scanner))
-  }
+fn shape_set(sets: [SetName], scanner: Scanner) -> Block {
+  choice = Group { name: "choice", symbols: sets.map(name => name[0]) }
+  block.rows(:set, block.caption("Set", "Set", scanner), [choice], scanner)
+}
 
-  if not exam.sets.is_empty() {
-    choice = Group { name: "choice", symbols: exam.sets.map(name => name[0]) }
-    tags.push(block.rows(:set, block.caption("Set", "Set", exam.scanner), [choice], exam.scanner))
-  }
+fn tag_spacing(scanner: Scanner) -> Int { scanner.diameter() + scanner.gap() }
 
-  tags
+// Puts a tag at the first corner that has room for it, and moves that corner down past it.
+fn place_tag(tag: Block, edit corners: [Point], taken: [Rect], area: Rect) -> Block {
+  claim if succeeds { is_clear(result, taken, area, tag.scanner) }
+  claim if succeeds { result.field == tag.field and result.groups == tag.groups }
+
+  gap = tag.scanner.gap()
+  at = corners.find_where(corner => fits(tag.placed_at(corner).frame, taken, area, gap))
+    else fail Refusal {
+      reason: "the paper has no room for the {tag.field.text()} bubbles at this spacing",
+    }
+
+  placed = tag.placed_at(corners[at])
+  corners[at].y += tag.frame.height + tag_spacing(tag.scanner)
+  placed
 }
 
 // The tags are stacked beside the student's number, where they displace the fewest questions. One
 // that has no room there goes below it.
-fn place_tags(
-  shaped: [Block],
-  student: Rect,
-  parts: [Rect],
-  area: Rect,
-  scanner: Scanner,
-) -> List<Block> {
-  proved require every tag in shaped { tag.scanner == scanner }
-
-  claim if succeeds { are_clear(result, parts, area, scanner) }
+fn place_tags(exam: Exam, student: Rect, parts: [Rect], area: Rect) -> Tags {
   claim if succeeds {
-    result.size == shaped.size and every at, tag in result {
-      tag.field == shaped[at].field and tag.groups == shaped[at].groups
-    }
+    are_tags_of(result, exam) and are_clear(result, parts, area, exam.scanner)
   }
 
-  space = scanner.diameter() + scanner.gap()
-  beside = Point { x: student.right() + space, y: student.top }
-  below = Point { x: student.left, y: student.bottom() + space }
+  scanner = exam.scanner
+  beside = Point { x: student.right() + tag_spacing(scanner), y: student.top }
+  below = Point { x: student.left, y: student.bottom() + tag_spacing(scanner) }
 
-  var corners = [beside, below], tags = List<Block>()
-  for tag in shaped {
-    taken = parts + tags.map(earlier => earlier.frame)
-    at = corners.find_where(corner => fits(tag.placed_at(corner).frame, taken, area, scanner.gap()))
-      else fail Refusal {
-        reason: "the paper has no room for the {tag.field.text()} bubbles at this spacing",
-      }
+  var corners = [beside, below], tags = Tags { code: none, set: none }
+  if exam.code is some(code) {
+    tags.code = place_tag(shape_code(code, scanner), edit corners, parts, area)
+  }
 
-    tags.push(tag.placed_at(corners[at]))
-    corners[at].y += tag.frame.height + space
+  if not exam.sets.is_empty() {
+    taken = parts + tags.blocks().map(tag => tag.frame)
+    tags.set = place_tag(shape_set(exam.sets, scanner), edit corners, taken, area)
   }
 
   tags

@@ -32,7 +32,7 @@ test "paper with no room for the fixed parts is refused" {
 
 fn tag_corners(paper: Str, members: Str) -> List<(Int, Int)> {
   template = Template(exam.read(with_members(example_with("A4", paper), members)), 1)
-  template.tags.map(tag => (tag.frame.left, tag.frame.top - template.student.frame.top))
+  template.tags.blocks().map(tag => (tag.frame.left, tag.frame.top - template.student.frame.top))
 }
 
 test "the code goes beside the student's number, or else below it" {
@@ -49,7 +49,8 @@ test "paper with no room for the code is refused" {
 
 fn set_corner(paper: Str) -> (Int, Int) {
   template = Template(exam.read(quiz_in_sets.replace("A4", paper)), 1)
-  (template.tags[1].frame.left, template.tags[1].frame.top - template.student.frame.top)
+  set = template.tags.set else panic("the exam has sets")
+  (set.frame.left, set.frame.top - template.student.frame.top)
 }
 
 test "the set goes under the code, or beside the student's number if only it fits there" {
