@@ -21,6 +21,7 @@ from printer import print_page
 from student import read_page
 
 JOB = Path("job")
+EXAMPLE = json.loads((Path(__file__).parent / "../example/exam.json").read_bytes())
 TITLES = ["Physics", "भौतिकी & <रसायन>", "W" * 40, "Organic and Inorganic Chemistry, Part Two", "a\x0b\n\u2028b"]
 PAPERS = {"A3": "297x420", "A4": "210x297", "A5": "148x210", "Letter": "215.9x279.4", "Legal": "215.9x355.6"}
 rng = random.Random(1)
@@ -100,6 +101,15 @@ def limits_of(exam):
 
 def paper_of(exam):
     return tuple(round(float(side) * 100) for side in PAPERS.get(exam["paper"], exam["paper"]).split("x"))
+
+
+def runs_of(exam):
+    return [run for section in exam["sections"] for run in section["questions"]]
+
+
+def letters_of_sets(exam):
+    """An exam without sets counts as having one, with no letter."""
+    return exam.get("sets", [""])
 
 
 def check_colors(ink):
@@ -237,31 +247,22 @@ def check_tags(exam, bubble_map):
             assert all(math.dist((x, y), answer) >= 4 * radius + gap for answer in answers)
 
 
-def check_samples(name, filled, bubble_map, runs):
-    """The blank sample has nothing filled, the full one everything, and a random one a valid answer."""
-    fillable = [entry for entry in bubble_map["bubbles"] if entry["field"] not in ["page", "exam"]]
-    chosen = [entry for entry in filled if entry["field"] not in ["page", "exam"]]
-    if name != "samples/random1":
-        assert chosen == {"samples/blank": [], "samples/full": fillable}[name]
-        return
+def fillable(entries):
+    """Leaves out the page's number and the code, which no student fills."""
+    return [entry for entry in entries if entry["field"] not in ["page", "exam"]]
 
-    kinds = [run["type"] for run in runs for _ in range(run["count"])]
+
+def check_guesses(filled, exam, bubble_map):
+    """Each line of bubbles has one filled, or more if its question takes several."""
+    kinds = [run["type"] for run in runs_of(exam) for _ in range(run["count"])]
     take_several = {f"q{at + 1}" for at, kind in enumerate(kinds) if kind in ["multiple", "matching"]}
-    counts = Counter((entry["id"].rpartition("-")[0], entry["field"]) for entry in chosen)
-    assert counts.keys() == {(entry["id"].rpartition("-")[0], entry["field"]) for entry in fillable}
+
+    def lines_of(entries):
+        return Counter((entry["id"].rpartition("-")[0], entry["field"]) for entry in fillable(entries))
+
+    counts = lines_of(filled)
+    assert counts.keys() == lines_of(bubble_map["bubbles"]).keys()
     assert all(count == 1 or field in take_several for (_, field), count in counts.items())
-
-
-def keys_and_samples(exam):
-    """Returns each one's byline, and the sets that it has filled."""
-    sets = "".join(exam.get("sets", []))
-    keys = {f"key-{letter}": ("ANSWER KEY", letter) for letter in sets} or {"key": ("ANSWER KEY", "")}
-    return {
-        **keys,
-        "samples/blank": ("Fill in your number and set" if sets else "Fill in your number", ""),
-        "samples/full": ("SAMPLE full", sets),
-        "samples/random1": ("SAMPLE random1", sets[:1]),
-    }
 
 
 def answers_of(runs, letter):
@@ -272,48 +273,90 @@ def answers_of(runs, letter):
     ]
 
 
-def check_job(exam, students):
-    bubble_map = json.loads((JOB / "map.json").read_bytes())
+def read_map():
+    return json.loads((JOB / "map.json").read_bytes())
+
+
+def scan_with_ids(name, byline, exam, bubble_map, letters):
+    """Scans a key or a sample, which has to read as its list of ids says."""
+    filled = scan(name, byline, exam, bubble_map, letters)
+    assert [entry["id"] for entry in filled] == json.loads((JOB / f"{name}.json").read_bytes())["filled"]
+    return filled
+
+
+def check_numbered_sheet(folder, holder, number, letter, exam, bubble_map):
+    """Every page of a student's sheet or a spare has its number and set, and no answers."""
+    filled = scan(f"{folder}/{number}", f"{holder} {number}", exam, bubble_map, letter)
+    assert values_of("student", filled) == number * bubble_map["pages"]
+    assert {entry["field"] for entry in filled} == {"student", "page", *tags_of(exam)}
+
+
+def check_map(exam, bubble_map):
     radius, clearance, *_ = limits_of(exam)
     assert [bubble_map[name] for name in ["units_per_mm", "bubble_radius", "clearance"]] == [100, radius, clearance]
     assert bubble_map["title"] == exam["title"]
     assert bubble_map["paper"] == dict(zip(["width", "height"], paper_of(exam)))
     assert len({entry["id"] for entry in bubble_map["bubbles"]}) == len(bubble_map["bubbles"])
-
-    runs = [run for section in exam["sections"] for run in section["questions"]]
-    check_questions_are_whole(bubble_map, sum(run["count"] for run in runs))
+    check_questions_are_whole(bubble_map, sum(run["count"] for run in runs_of(exam)))
     check_tags(exam, bubble_map)
-    sheets = keys_and_samples(exam)
-    for name, (byline, letters) in sheets.items():
-        filled = scan(name, byline, exam, bubble_map, letters)
-        assert [entry["id"] for entry in filled] == json.loads((JOB / f"{name}.json").read_bytes())["filled"]
-        if name.startswith("key"):
-            answers = answers_of(runs, letters)
-            assert [read_answer(f"q{at + 1}", filled) for at in range(len(answers))] == answers
-            assert values_of("student", filled) == ""
-        else:
-            check_samples(name, filled, bubble_map, runs)
-        if name == "samples/random1":
-            number = values_of("student", filled)[: exam["student_digits"]]
-            assert number not in students and values_of("student", filled) == number * bubble_map["pages"]
 
+
+def check_keys(exam, bubble_map):
+    """Each key has its own set's answers, and no student's number."""
+    for letter in letters_of_sets(exam):
+        filled = scan_with_ids(f"key-{letter}" if letter else "key", "ANSWER KEY", exam, bubble_map, letter)
+        answers = answers_of(runs_of(exam), letter)
+        assert [read_answer(f"q{at + 1}", filled) for at in range(len(answers))] == answers
+        assert values_of("student", filled) == ""
+
+
+def check_samples(exam, bubble_map, students):
+    """The blank sample has nothing filled, the full one everything, and a random one a valid answer."""
+    sets = "".join(exam.get("sets", []))
+    byline = "Fill in your number and set" if sets else "Fill in your number"
+    blank = scan_with_ids("samples/blank", byline, exam, bubble_map, "")
+    assert fillable(blank) == []
+
+    full = scan_with_ids("samples/full", "SAMPLE full", exam, bubble_map, sets)
+    assert fillable(full) == fillable(bubble_map["bubbles"])
+
+    guessed = scan_with_ids("samples/random1", "SAMPLE random1", exam, bubble_map, sets[:1])
+    check_guesses(guessed, exam, bubble_map)
+    number = values_of("student", guessed)[: exam["student_digits"]]
+    assert number not in students and values_of("student", guessed) == number * bubble_map["pages"]
+
+
+def check_students(exam, bubble_map, students):
     handout = dict(zip(students, exam.get("sets", [])))
     assert (JOB / "sets.csv").exists() == ("sets" in exam)
     if handout:
         assert (JOB / "sets.csv").read_text() == "".join(f"{student},{handout[student]}\n" for student in students)
 
     for student in students:
-        filled = scan(f"sheets/{student}", f"Student {student}", exam, bubble_map, handout.get(student, ""))
-        assert values_of("student", filled) == student * bubble_map["pages"]
-        assert {entry["field"] for entry in filled} == {"student", "page", *tags_of(exam)}
+        check_numbered_sheet("sheets", "Student", student, handout.get(student, ""), exam, bubble_map)
 
-    assert len(list(JOB.rglob("*.svg"))) == (len(sheets) + len(students)) * bubble_map["pages"]
+
+def check_job(exam, students):
+    """Checks a job that has one random sample, and returns how many pages its sheets have."""
+    bubble_map = read_map()
+    check_map(exam, bubble_map)
+    check_keys(exam, bubble_map)
+    check_samples(exam, bubble_map, students)
+    check_students(exam, bubble_map, students)
+
+    keys, samples = len(letters_of_sets(exam)), 3
+    assert len(list(JOB.rglob("*.svg"))) == (keys + samples + len(students)) * bubble_map["pages"]
     return bubble_map["pages"]
 
 
-def run_job(exam):
+def run_job(exam, students, options):
+    """Runs the program, after removing any earlier job's folder."""
+    shutil.rmtree(JOB, ignore_errors=True)
     Path("exam.json").write_text(json.dumps(exam))
-    arguments = "exam.json --students students.txt --samples 1 --out job".split()
+    arguments = ["exam.json", *options.split(), "--out", JOB]
+    if students:
+        Path("students.txt").write_text("\n".join(students))
+        arguments += ["--students", "students.txt"]
     return subprocess.run([os.environ["PROGRAM"], *arguments], capture_output=True, text=True)
 
 
@@ -323,10 +366,10 @@ def has_room_for_a_letter(exam):
     return paper_of(exam)[0] - 2 * (margin + mark + max(mark, radius, clearance)) >= 2 * radius
 
 
-def run_shortening_titles(exam):
+def run_shortening_titles(exam, students):
     """While the job stops for a long title, cuts the end off the one that the message names."""
     while True:
-        result = run_job(exam)
+        result = run_job(exam, students, "--samples 1")
         named = re.search(r"the exam's title is too long|the title of section (\d+), .* is too long", result.stderr)
         if not named or not has_room_for_a_letter(exam):
             return result
@@ -337,13 +380,12 @@ def run_shortening_titles(exam):
         titled["title"] = titled["title"][:-1]
 
 
-def check_titles_move_nothing(exam):
+def check_titles_move_nothing(exam, students):
     """The job's map is the one that the exam would get with the shortest of titles."""
-    bubble_map = json.loads((JOB / "map.json").read_bytes())
-    shutil.rmtree(JOB)
+    bubble_map = read_map()
     plain = {**exam, "title": "I", "sections": [{**section, "title": "I"} for section in exam["sections"]]}
-    assert run_job(plain).returncode == 0
-    assert json.loads((JOB / "map.json").read_bytes()) == {**bubble_map, "title": "I"}
+    assert run_job(plain, students, "--samples 1").returncode == 0
+    assert read_map() == {**bubble_map, "title": "I"}
 
 
 def try_job(exam):
@@ -351,8 +393,7 @@ def try_job(exam):
     exam = deepcopy(exam)
     digits = exam["student_digits"]
     students = [f"{number:0{digits}}" for number in rng.sample(range(10**digits), 2)]
-    Path("students.txt").write_text("\n".join(students))
-    result = run_shortening_titles(exam)
+    result = run_shortening_titles(exam, students)
     try:
         if result.returncode != 0:
             assert result.returncode == 1 and not JOB.exists()
@@ -360,34 +401,36 @@ def try_job(exam):
             assert any(reason in result.stderr for reason in reasons)
             return 0
         pages = check_job(exam, students)
-        check_titles_move_nothing(exam)
+        check_titles_move_nothing(exam, students)
     except Exception:
         print(json.dumps(exam), result.stderr)
         raise
 
-    shutil.rmtree(JOB)
     return pages
 
 
 def make_files(exam, students, options=""):
     """Makes the job afresh, and returns each file's bytes and what a scanner reads from each random sample."""
-    shutil.rmtree(JOB, ignore_errors=True)
-    Path("exam.json").write_text(json.dumps(exam))
-    Path("students.txt").write_text("\n".join(students))
-    arguments = f"exam.json {options} --out job" + (" --students students.txt" if students else "")
-    subprocess.run([os.environ["PROGRAM"], *arguments.split()], capture_output=True, check=True)
+    result = run_job(exam, students, options)
+    assert result.returncode == 0, result.stderr
     files = {str(path.relative_to(JOB)): path.read_bytes() for path in JOB.rglob("*") if path.is_file()}
 
-    bubble_map = json.loads(files["map.json"])
+    bubble_map = read_map()
     readings = {}
-    for name, letter in zip(["random1", "random2", "random3"], cycle(exam.get("sets", [""]))):
-        filled = scan(f"samples/{name}", f"SAMPLE {name}", exam, bubble_map, letter)
-        assert [entry["id"] for entry in filled] == json.loads(files[f"samples/{name}.json"])["filled"]
+    for name, letter in zip(["random1", "random2", "random3"], cycle(letters_of_sets(exam))):
+        filled = scan_with_ids(f"samples/{name}", f"SAMPLE {name}", exam, bubble_map, letter)
         on_pages = [[entry for entry in filled if entry["page"] == at + 1] for at in range(bubble_map["pages"])]
         (number,) = {values_of("student", entries) for entries in on_pages}
         readings[name] = (number, [entry for entry in filled if entry["field"] != "student"])
 
     return files, readings
+
+
+def check_only_adds(prefix, numbers, files, plain_files, plain_readings):
+    """Taking these numbers adds files with this prefix, and only changes the samples that had one of them."""
+    moved = tuple(f"samples/{name}" for name, (number, _) in plain_readings.items() if number in numbers)
+    assert {path for path in files if not path.startswith(prefix)} == plain_files.keys()
+    assert all(files[path] == plain_files[path] for path in plain_files if not path.startswith(moved))
 
 
 def try_listing_samples(exam):
@@ -404,24 +447,17 @@ def try_listing_samples(exam):
         files, readings = make_files(exam, students)
         assert make_files(exam, students) == (files, readings)
 
-        moved = []
         for name, (drawn, answers) in plain_readings.items():
             free = [number for number in counting_from(drawn, count + 1) if number not in students]
             assert readings[name] == (free[0] if free else "", answers), (name, students)
-            if drawn in students:
-                moved.append(f"samples/{name}")
 
-        assert {path for path in files if not path.startswith("sheets/")} == plain_files.keys()
-        assert all(files[path] == plain_files[path] for path in plain_files if not path.startswith(tuple(moved)))
-
-    shutil.rmtree(JOB)
+        check_only_adds("sheets/", students, files, plain_files, plain_readings)
 
 
 def in_eight_sets(exam):
     exam = {**deepcopy(exam), "code": "090807", "sets": list("ZYXWDCBA")}
-    for section in exam["sections"]:
-        for run in section["questions"]:
-            run["answers"] = {letter: rng.sample(run["answers"], run["count"]) for letter in exam["sets"]}
+    for run in runs_of(exam):
+        run["answers"] = {letter: rng.sample(run["answers"], run["count"]) for letter in exam["sets"]}
     return exam
 
 
@@ -445,7 +481,6 @@ def try_adding_sets(exam):
     reprinted, _ = make_files(exam, lines[2:])
     pages = [path for path in files if path.startswith("sheets/0000002")]
     assert pages and all(reprinted[path] == files[path] for path in pages)
-    shutil.rmtree(JOB)
 
 
 def try_spares(exam, students, count):
@@ -455,50 +490,46 @@ def try_spares(exam, students, count):
     assert not (JOB / "spares").exists()
 
     files, readings = make_files(exam, students, f"--spares {count}")
-    digits, sets = exam["student_digits"], exam.get("sets", [""])
+    digits, sets = exam["student_digits"], letters_of_sets(exam)
     highest = [f"{10**digits - 1 - at:0{digits}}" for at in range(count + len(students))]
     numbers = [number for number in highest if number not in students][:count]
     handout = {number: sets[seat % len(sets)] for seat, number in enumerate(numbers, len(students))}
     lines = [f"{number},{letter}\n" if letter else f"{number}\n" for number, letter in handout.items()]
     assert files["spares.csv"].decode() == "".join(lines)
 
-    bubble_map = json.loads(files["map.json"])
+    bubble_map = read_map()
     assert len(list((JOB / "spares").iterdir())) == count * bubble_map["pages"]
     for number, letter in handout.items():
-        filled = scan(f"spares/{number}", f"Spare {number}", exam, bubble_map, letter)
-        assert values_of("student", filled) == number * bubble_map["pages"]
-        assert {entry["field"] for entry in filled} == {"student", "page", *tags_of(exam)}
+        check_numbered_sheet("spares", "Spare", number, letter, exam, bubble_map)
 
-    moved = []
-    for name, (plain_number, answers) in plain_readings.items():
+    for name, (_, answers) in plain_readings.items():
         assert readings[name][0] not in students + numbers and readings[name][1] == answers
-        if plain_number in numbers:
-            moved.append(f"samples/{name}")
 
-    assert {path for path in files if not path.startswith("spares")} == plain_files.keys()
-    assert all(files[path] == plain_files[path] for path in plain_files if not path.startswith(tuple(moved)))
-    shutil.rmtree(JOB)
+    check_only_adds("spares", numbers, files, plain_files, plain_readings)
 
 
-def main():
+def test_layouts():
     # Some of the papers are too small on purpose, but most have room.
     made = sum(try_job(random_exam()) > 0 for _ in range(80))
     assert made >= 60, made
 
-    example = json.loads((Path(__file__).parent / "../example/exam.json").read_bytes())
     for paper in PAPERS:
-        assert try_job({**example, "paper": paper}) > 0
+        assert try_job({**EXAMPLE, "paper": paper}) > 0
 
     # The page's number needs two digits, and then three.
-    assert 11 <= try_job({**example, "paper": "A5", "sections": example["sections"] * 6}) < 100
+    assert 11 <= try_job({**EXAMPLE, "paper": "A5", "sections": EXAMPLE["sections"] * 6}) < 100
     run = {"type": "numeric", "count": 101, "digits": 6, "answers": [str(number) for number in range(101)]}
     sections = [{"title": "All", "questions": [run]}]
-    assert try_job({**example, "paper": "96x190", "title": "Long", "sections": sections}) == 101
+    assert try_job({**EXAMPLE, "paper": "96x190", "title": "Long", "sections": sections}) == 101
 
+
+def test_random_samples():
     # With two digits, the longest run lists every number. Twenty are too many for a 64-bit integer.
     for paper, digits in [("A5", 2), ("A4", 20)]:
-        try_listing_samples({**example, "paper": paper, "student_digits": digits})
+        try_listing_samples({**EXAMPLE, "paper": paper, "student_digits": digits})
 
+
+def test_code_and_sets():
     for has_code, has_sets in [(True, False), (False, True), (True, True)]:
         exams = (random_exam(random_sets() if has_sets else ()) for _ in range(12))
         made = sum(try_job(with_code(exam) if has_code else exam) > 0 for exam in exams)
@@ -506,14 +537,23 @@ def main():
 
     # The code and the set fit beside the student's number, then only the set does, and then neither.
     for paper in ["A5", "115x297", "100x297"]:
-        assert try_job(in_eight_sets({**example, "paper": paper})) > 0
+        assert try_job(in_eight_sets({**EXAMPLE, "paper": paper})) > 0
 
-    try_adding_sets({**example, "paper": "A5"})
+    try_adding_sets({**EXAMPLE, "paper": "A5"})
 
+
+def test_spares():
     # The spares pass over listed numbers, then have no list, and then take every number that's left.
-    try_spares(in_eight_sets({**example, "paper": "A5"}), ["9999997", "0000001", "9999999"], 9)
-    try_spares({**example, "student_digits": 20}, [], 2)
-    try_spares({**example, "student_digits": 1}, ["0", "8"], 8)
+    try_spares(in_eight_sets({**EXAMPLE, "paper": "A5"}), ["9999997", "0000001", "9999999"], 9)
+    try_spares({**EXAMPLE, "student_digits": 20}, [], 2)
+    try_spares({**EXAMPLE, "student_digits": 1}, ["0", "8"], 8)
+
+
+def main():
+    test_layouts()
+    test_random_samples()
+    test_code_and_sets()
+    test_spares()
 
 
 main()
