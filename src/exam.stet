@@ -3,11 +3,11 @@ import json { Json }
 import scan
 import ./answer
 import ./geometry { Paper, Scanner, units_per_mm }
-import ./label
 import ./question {
   ChoiceCount, DecimalCount, DigitCount, Filling, Group, MatchCount, RowCount, Shape,
 }
 import ./refusal { Refusal }
+import ./titles
 
 pub type Code = Text
   where 1 <= it.size <= 6 and it.bytes.all(byte => byte is '0'..='9'), "must be 1 to 6 digits"
@@ -77,7 +77,7 @@ type Width = Millimeters where 1 <= it <= 10_000
 
 type Title = Text
   where not it.is_blank(), "can't be blank",
-    it.char_list().all(label.can_print), "can't have a control character, U+FFFE or U+FFFF"
+    it.char_list().all(titles.can_print), "can't have a control character, U+FFFE or U+FFFF"
 
 type QuestionCount = Int where it >= 1
 

@@ -10,9 +10,10 @@ import ./packing { Slot, Space, precedes, run_left_to_right }
 import ./question { Shape, are_digits }
 import ./refusal { Refusal }
 import ./template { Template, are_tags_of }
+import ./titles
 
-// A question's block, below any headings that introduce it. They're placed as one, so a heading is
-// never left at the foot of a column.
+// A question's block, below any headings: the lines of its section's title, and an instruction.
+// They're placed as one, so a heading is never left at the foot of a column.
 data Item { headings: List<Label>, block: Block, block_top: Size }
 
 pub data Placed { slot: Slot, headings: List<Label>, block: Block }
@@ -57,7 +58,7 @@ fn title_room(width: Int, scanner: Scanner) -> Rect {
 fn set_titles(questions: [Question], room: Rect) -> List<List<Label>> {
   List.filled_by(questions.size, at => {
     if not questions[at].starts_section { return [] }
-    label.heading(questions[at].section, room) else {
+    titles.fit(questions[at].section, room) else {
       section = questions[..=at].count(asked => asked.starts_section)
       fail Refusal {
         reason: "the title of section {section}, {json.quote(questions[at].section)}, "
@@ -133,9 +134,9 @@ fn shape_blocks(exam: Exam) -> List<Block> {
 
 fn shape_items(exam: Exam, blocks: [Block], width: Int) -> List<Item> {
   questions = exam.questions
-  titles = set_titles(questions, title_room(width, exam.scanner))
+  title_lines = set_titles(questions, title_room(width, exam.scanner))
   List.filled_by(questions.size, at => {
-    shape_item(questions[at], questions.get(at - 1)?.shape, titles[at], blocks[at], width)
+    shape_item(questions[at], questions.get(at - 1)?.shape, title_lines[at], blocks[at], width)
   })
 }
 

@@ -7,6 +7,7 @@ import ./geometry { Paper, Point, Rect, Scanner, all_apart, are_apart, encloses 
 import ./label { Label }
 import ./question { Group, are_digits, digit_groups }
 import ./refusal { Refusal }
+import ./titles
 
 const instructions = "Fill each bubble completely, in black or blue. Don't write near the squares."
 
@@ -142,7 +143,7 @@ fn place_header(title: Str, marks: Marks, scanner: Scanner) -> Header {
 
   line = scanner.diameter()
   first = Rect { left, top: marks.top_left.top, width, height: 2 * line }
-  var labels = label.heading(title, first) else fail Refusal {
+  var labels = titles.fit(title, first) else fail Refusal {
     reason: "the exam's title is too long for this paper, even on two lines at half size",
   }
 
