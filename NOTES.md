@@ -27,8 +27,8 @@
 
 ### The exam
 - Questions are numbered from 1, straight through the sections.
-- A question has one right answer, so a range, a blank or a choice of two stops the job. A row of a
-  matching question has one match or several, never none.
+- A question has one right answer, so a range or a blank stops the job. A row of a matching question
+  has one match or several, never none.
 - A list of answers has to be as long as its `count`. Letters are capitals, and a matching answer
   names its rows in order.
 - An answer's letters are written together, as in "AC". A number is digits, with an optional sign and
@@ -49,8 +49,8 @@
   it exits with 2, though its message gives the limit.
 
 ### Keys, spares and samples
-- A key has no student number. Its numeric answers fill the sign and every column, with zeros as
-  needed.
+- A key has no student number. Its numeric answers fill the sign and every column, adding or
+  dropping only zeros that don't change the value. Zero is positive.
 - When the spares pass over a listed number, they don't pass over a set.
 - A random sample's answers, and the student number that it draws, don't depend on the list, the
   spares, the sets or the code. The first random sample takes the first set.
@@ -62,7 +62,8 @@
 - Clearance is the least blank distance from a bubble's edge to anything else that's printed. Two
   bubbles may share it.
 - A bubble keeps its clearance from a mark, or its radius if that's more, and needs no wider space.
-- A long exam runs on to more pages, and each has its own number in bubbles.
+- Questions run down each column, then to the right, and then on to the next page. Each page has its
+  own number in bubbles.
 - Columns are equally wide, enough for the widest question. A heading stays with its first question.
 - A question needs room for its headings, and for a blank line below if it has several lines of
   bubbles. It's refused as too tall if no column has that much.

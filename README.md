@@ -1,32 +1,42 @@
 # bubblesheet
 
-Lays out machine-readable answer sheets from an exam's structure. It writes an SVG sheet for each
-student, a map of every bubble, a completed key, and filled samples for testing the scanner.
+This command makes machine-readable answer sheets for an exam. You describe the exam's questions, the
+paper and the scanner's limits in a JSON file. It lays out the bubbles, and writes an SVG sheet for each
+student, a map that tells the scanner where every bubble is, a completed key, and filled samples for
+testing the scanner. It doesn't scan or mark the sheets itself.
 
-    stet build
-    tmp/main example/exam.json --students example/students.txt --out tmp/week14
+## Making the sheets
 
-The output folder must be new or empty, and the folder above it must exist. An empty one is replaced,
-so it has to be your own, and can't be `.` or a link. It loses its group and any access list, so to
-limit who can read the key, set those on the folder above. The output folder gets:
+From this folder, build the command and run it on the example:
+
+    $ stet build
+    $ tmp/main example/exam.json --students example/students.txt --out tmp/week14
+    39 questions on 1 page, for 4 students
+
+The `--students` file has one student's number on each line, and may be left out. Print the pages in
+`tmp/week14/sheets` at 100%. The output folder gets these files:
 
 | File | What it is |
 |-|-|
-| `sheets/NUMBER-p1.svg`, … | Each student's pages. The `--students` file has one student on each line. |
-| `map.json` | Where every bubble and alignment mark is. |
-| `key-p1.svg`, … and `key.json` | The completed key, and the ids of its filled bubbles. With sets, each has its own instead: `key-A-p1.svg`, … and `key-A.json`. |
-| `sets.csv` | With sets and a list, each student's set, as in `103,C`, for handing out booklets. |
-| `spares/NUMBER-p1.svg`, … and `spares.csv` | With `--spares N`, numbered sheets for walk-ins, and the invigilator's list of them, as in `999,B`, or `999` without sets. |
-| `samples/` | A blank sheet, a full one and three random ones (`--samples N`), each with the ids that a scanner should read. |
+| `sheets/NUMBER-p1.svg`, … | These are each student's pages, with the number filled in. |
+| `map.json` | It says where every bubble and alignment mark is. |
+| `key-p1.svg`, … and `key.json` | These are the completed key, and the ids of its filled bubbles. With sets, each has its own instead: `key-A-p1.svg`, … and `key-A.json`. |
+| `sets.csv` | With sets and a list, it gives each student's set, as in `103,C`, for handing out booklets. |
+| `spares/NUMBER-p1.svg`, … and `spares.csv` | With `--spares N`, these are numbered sheets for walk-ins, and the invigilator's list of them, as in `999,B`, or `999` without sets. |
+| `samples/` | It has a blank sheet, a full one and three random ones (`--samples N`), each with the ids that a scanner should read. |
+
+The output folder must be new or empty, and the folder above it must exist. An empty one is replaced,
+so it has to be your own, and can't be `.` or a link. It loses its group and any access list, so to
+limit who can read the key, set those on the folder above.
 
 A random sample never carries a number from the `--students` list, or a spare's. If it draws one, it
 takes the next that's free, or has no number if none is. So make the samples with the exam's whole list.
 
 `--spares` and `--samples` each take 10,000 at most. The list of students has no limit.
 
-Print at 100%. The exit code is 1 for a mistake in the exam or the list of students, or for too many
-spares or samples, 2 for a wrong option or an unreadable file, and 3 if the folder can't be made. If only
-the closing summary can't be printed, the folder is whole, and the code is 101, or 141 for a closed pipe.
+The exit code is 1 for a mistake in the exam or the list of students, or for too many spares or
+samples, 2 for a wrong option or an unreadable file, and 3 if the folder can't be made. If only the
+closing summary can't be printed, the folder is whole, and the code is 101, or 141 for a closed pipe.
 
 ## Describing an exam
 
@@ -119,97 +129,49 @@ the sheet is upside down.
 
 ## What's proved, and what's tested
 
-The proofs start from the exam, once its JSON is decoded, and from the text of the student list. They
-cover where the bubbles go (the layout), which of them are chosen to be filled, and the text of
-map.json, sets.csv and spares.csv. Drawing the pages and writing every file are only tested. The proofs
-don't rule out a crash, or running out of memory or disk.
+`stet prove` checks the proofs, and `stet test --scripts` runs the tests. The proofs cover where the
+bubbles go and which are chosen to be filled, from the decoded exam and the text of the list. They don't
+rule out a crash. **Drawing the pages and writing the files are only tested,** for every rule below.
+test/scanner.py reads back the shapes, colors and labels of random exams' pages from their SVG, without
+drawing any fonts. No sheet has been through a real printer or scanner.
 
-Proved, for every answer: it's accepted just when it's written in the form shown above, and its
-question's bubbles can say all of it. That means every letter of a choice or a match, and a number's
-sign and every digit in its place. Only zeros that don't change the value are added or dropped, and
-zero is keyed as positive.
-
-Proved, for any two accepted exams that differ only in their titles and answers: their layouts have the
-same count of pages and the same marks, and every bubble in the same place, on the same page. This takes
-their sections to start at the same questions. That a title can't change where one starts is only tested.
-
-Proved, for every title that's accepted: its lines stay inside the room that it's given, and their font
-is half size or more, rounded down to a hundredth of a millimeter. That they have all its letters is
-only tested.
-
-Proved, for every list of students:
-- Asking for more spares than there are unlisted numbers stops the job. That a count which fits is
-  accepted is only tested.
-- The search for a random sample's number ends, and finds the first free one from where it starts,
-  going round from all nines to all zeros.
-
-Proved, for every job that's accepted:
-- No bubble comes within the clearance of another bubble or a mark, or enters the margin, by the
-  limits that the exam gives. Here and below, that includes the code's and the set's bubbles.
-- The layout has each of the exam's questions once, whole inside one column, with the bubbles that
-  its kind needs and no others. They run down each column, then to the right, then overleaf.
-- The bubbles chosen for a key are those of each question's own answer. With sets, every page of a key
-  has just one set chosen, and the answers are those written for that set.
-- map.json has exactly one entry for each bubble in the layout, with its page, coordinates, field and
-  value, and no other entries. Its units, paper, page count, radius, clearance and marks are the
-  layout's.
-- On an upside-down sheet the four corner marks land on each other, and the orientation mark lands
-  where the layout has nothing.
-- Reading the student list leaves nobody out, keeps its order and changes no number. The numbers are
-  distinct, and have the right count of digits.
-- With sets, each student gets one of the exam's: the one on their line, or else the next in turn. That
-  set alone is chosen on every page of their sheet, and is the one on their line of sets.csv.
-- If there's a code, every page of every sheet has its bubbles, and just its digits are chosen.
-- Every page of a student's sheet has that student's whole number chosen, and no answers.
-- Every page of every sheet has its own page number chosen.
-- Just as many spare numbers are picked as were asked for. They're the highest unlisted ones, from the
-  top down, so none belongs to a student on this job's list or to another of this job's spares. With
-  sets, the spares take them in turn after the list's last student, or from the first if there's no list.
-- On every page, the bubbles chosen for a spare are those that a student with its number and set would
-  get, so they have the code and no answers. That number and set are on its line of spares.csv.
-- No page of a random sample has the number of one of this job's students or spares chosen. The sample
-  has one digit in each column, and goes without a number only if every number is taken.
-- It has at most 10,000 spares and 10,000 random samples. A larger count is never cut down to fit.
-- Nothing is written until all the inputs have been accepted.
-
-Checked on every run: that the marks, the header, the student and page numbers, the code and the set
-have room on the paper, and keep clear of each other and of where the orientation mark lands. If they
-don't, the job stops. The proofs above rely on that.
-
-Only tested:
-- The drawing. test/scanner.py reads back every page of random exams, of the example on each named
-  paper, and of exams of up to 101 pages. It checks:
-  - that the circles are where the map says, and that the key, each student's sheet, the spares
-    and the samples read as they should
-  - that marks and filled bubbles are black, empty bubbles are red outlines, and the page can be
-    told from its turned self
-  - that each symbol, question number, row letter, box, decimal point, heading and byline is in its
-    place, and agrees with the map and the exam
-  - that text and boxes keep clear of the marks and of where the orientation mark lands, and on the
-    key's pages, of the bubbles
-  - that the code and the set stand apart from the questions
-- That every page of each student's sheet, spare and key gets a file of the right name, that map.json,
-  sets.csv and spares.csv are written, and that the keys' and the samples' lists of ids are right.
-- That spares change no other file, except a random sample whose number they take, that `--spares 0`
-  changes nothing, and that a badly written count of spares stops the job.
-- That lines of sets.csv reprint their sheets byte for byte.
-- Which sets the samples have, and that sets and a code leave their numbers and answers alone.
-- That a badly written code or list of sets, or answers for a repeated or unknown set, stop the job.
-- That a random sample's search starts from the number that it drew, that the list changes nothing
-  else in the samples, the key or the map, and that the same inputs give the same files.
-- That a title gets the room of one line and keeps all its letters, that a word is only split if it's
-  too wide, and that a title is only refused for its length if two lines can't hold it. Letters' widths
-  are generous guesses, so a font that's wider still could lose the end of a line.
-- That a title's tabs and line breaks print as spaces, that other control characters stop the job, and
-  that any other character is kept.
-- That another code of the same length keeps the map.
-- That counts of 10,000 are accepted, and the exit codes and messages for larger ones.
-- The paper's size, and the map's ids and names of groups.
-- That a good exam and a good student list are accepted as a whole, and that a `count` has to match
-  its answers.
-- That each question takes the first place with room for it.
-- That the folder is whole or absent after a crash, a failing disk, or two jobs at once, and that
-  Ctrl-C leaves nothing behind.
-
-The tests work out the ink from the SVG's text, and draw no fonts. No sheet has been through a real
-printer or scanner.
+- **The map.** It's proved that map.json has exactly one entry for each bubble, with its page,
+  coordinates, field and value, and has the layout's sizes and marks. Its ids and names of groups, and
+  the paper's size, are only tested.
+- **Clearance.** It's proved that no bubble comes within the clearance of another bubble or a mark, or
+  enters the margin. That rests on a check in every run, which stops the job unless the parts that every
+  page has fit and keep apart. The clearance from text and boxes, and the extra space around the code
+  and the set, are only tested.
+- **Upside-down sheets.** It's proved, given that same check, that on a turned sheet the corner marks
+  land on each other, and the orientation mark lands where the layout has nothing.
+- **Questions.** It's proved that each is laid out once, in reading order, whole inside one column, with
+  just the bubbles that its kind needs. That it takes the first place with room is only tested.
+- **Answers and keys.** It's proved that an answer is accepted just when it's well formed and its bubbles
+  can say all of it, and that a key has each question's own answer. With sets, a key has just one set
+  chosen, and that set's answers. Accepting a good exam as a whole, refusing a badly written code, set or
+  `count`, and a key's list of ids are only tested.
+- **Students.** It's proved that reading the list drops, moves and changes nobody, and that no two share
+  a number. Every page of a student's sheet has that whole number chosen, and no answers. With sets, it
+  has just the one on their line of sets.csv, which is the one that the list named or else the next in
+  turn. Accepting a good list, and reprinting from sets.csv, are only tested.
+- **The page's number and the code.** It's proved that every page of every sheet has its own number
+  chosen, and the exam's code if there is one.
+- **Spares.** It's proved that a job picks just as many as were asked for, or stops, and that they get
+  the highest unlisted numbers and the next sets in turn. Each is filled as a student's sheet would be,
+  with the number and set on its line of spares.csv. That a count which fits is accepted, and that spares
+  change no other file but a sample whose number they take, are only tested.
+- **Samples.** It's proved that no random sample has the number of one of its job's students or spares,
+  and that it only goes without a number if all are taken. That it takes the first free one from the
+  number that it drew, its answers and sets, and its list of ids are only tested.
+- **The limit.** It's proved that no job has over 10,000 spares or random samples, and that a count is
+  never cut down to fit. Accepting 10,000, and the exit codes and messages for more, are only tested.
+- **Titles.** It's proved that a title stays inside its room, at half size or more, rounded down to a
+  hundredth of a millimeter. Keeping all its letters, where it's split or refused, and what happens to
+  control characters are only tested. Letters' widths are generous guesses, so an unusually wide font
+  could lose the end of a line.
+- **Edits that keep the map.** It's proved that two accepted exams that differ only in titles and answers
+  have the same pages, marks and bubbles, given that their sections start at the same questions. That a
+  title can't change where one starts, and that another code keeps the map, are only tested.
+- **The output folder.** It's proved that nothing is written until all the inputs are accepted. That the
+  same inputs give the same files, that Ctrl-C leaves nothing behind, and that the folder is whole or
+  absent after a crash, a failing disk or two jobs at once are only tested.
