@@ -145,6 +145,8 @@ pub fn highest_free(count: Size, digits: Size, taken: Set<Text>) -> List<Text> {
 
   while found.size < count {
     invariant is_number(number, digits) and found.size <= count
+
+    // The numbers found so far are free, and above this one, so none is found twice.
     invariant every chosen in found {
       is_number(chosen, digits) and not taken.has(chosen) and is_above(chosen, number)
     }
